@@ -1,0 +1,77 @@
+// The baggage hall: where every bag is, and the ways it can get from one place to the next.
+// The hall knows nothing of the time, so its caller says what the sorter does with a bag.
+
+pub const lane_count = 4
+pub const lane_capacity = 6
+
+pub type Lane = Int where 0 <= it < lane_count
+
+// Tags count up from 0, in the order of check-in. `flight` is a position in the shift's flights.
+pub data Bag { tag: Size, flight: Size }
+
+// What the sorter does with a bag.
+pub type Fate = loaded | sent_back | missed
+
+pub type Refusal = nothing_waiting | lane_full(Lane) | lane_empty(Lane)
+
+// In each list, the first bag is the one that has been there longest, and is the next to leave.
+pub type Hall {
+  pub readonly checked_in: Size = 0,
+  pub readonly waiting: List<Bag> = [],
+  pub readonly lanes: [List<Bag>; lane_count] = [[], [], [], []],
+  pub readonly circling: List<Bag> = [],
+  pub readonly loaded: List<Bag> = [],
+  pub readonly missed: List<Bag> = [],
+}
+  // Each bag that has checked in is in exactly one place, and there are no other bags.
+  claim every tag: Int {
+    tagged(@waiting, tag)
+        + @lanes.sum(bags => tagged(bags, tag))
+        + tagged(@circling, tag)
+        + tagged(@loaded, tag)
+        + tagged(@missed, tag)
+      == if 0 <= tag < @checked_in { 1 } else { 0 }
+  }
+  claim every bags in @lanes { bags.size <= lane_capacity }
+
+spec fn tagged(bags: [Bag], tag: Int) -> Int { bags.count(bag => bag.tag == tag) }
+
+pub fn Hall.new() -> Hall { Hall {} }
+
+pub fn Hall.check_in(edit self, flight: Size) {
+  @waiting.push(Bag { tag: @checked_in, flight })
+  @checked_in += 1
+}
+
+// Moves the first waiting bag to the back of a lane.
+pub fn Hall.park(edit self, lane: Lane) {
+  claim fails == ((old @waiting).is_empty() or (old @lanes)[lane].size == lane_capacity)
+  claim if fails { self == old self }
+  claim if succeeds { @lanes[lane] == (old @lanes)[lane] + [(old @waiting)[0]] }
+
+  if @waiting.is_empty() { fail Refusal.nothing_waiting }
+  if @lanes[lane].size == lane_capacity { fail Refusal.lane_full(lane) }
+  @lanes[lane].push(@waiting.remove(0))
+}
+
+// Sends all of a lane's bags onto the loop, behind those that are already circling.
+pub fn Hall.release(edit self, lane: Lane) {
+  claim fails == (old @lanes)[lane].is_empty()
+  claim if fails { self == old self }
+  claim @lanes[lane].is_empty() and @circling == old @circling + (old @lanes)[lane]
+
+  if @lanes[lane].is_empty() { fail Refusal.lane_empty(lane) }
+  @circling.append(replace(edit @lanes[lane], []))
+}
+
+// Takes the first bag off the loop.
+pub fn Hall.sort(edit self, fate: Fate) {
+  require not @circling.is_empty()
+
+  bag = @circling.remove(0)
+  match fate {
+    :loaded => @loaded.push(bag)
+    :sent_back => @waiting.push(bag)
+    :missed => @missed.push(bag)
+  }
+}
