@@ -75,3 +75,13 @@ pub fn Hall.sort(edit self, fate: Fate) {
     :missed => @missed.push(bag)
   }
 }
+
+// The bags that are neither loaded nor missed yet.
+pub fn Hall.in_hand(self) -> List<Bag> { @circling + @lanes.flat_map(bags => bags) + @waiting }
+
+// Gives up on every bag that's still in hand.
+pub fn Hall.clear_out(edit self) {
+  @missed.append(replace(edit @circling, []))
+  for lane in 0..lane_count { @missed.append(replace(edit @lanes[lane], [])) }
+  @missed.append(replace(edit @waiting, []))
+}

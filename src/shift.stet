@@ -1,0 +1,114 @@
+// A shift, played one turn at a time.
+import ./flight { City, Flight, Status, Turn, Window }
+import ./hall { Bag, Fate, Hall, Lane }
+
+// How many of the coming bags the player can see.
+pub const preview_size = 5
+
+pub data Departure { city: City, window: Window }
+
+// A bag that checks in on this turn. Here and in a Delay, `flight` is a position in `departures`.
+pub data Arrival { turn: Turn, flight: Size }
+
+pub data Delay { announced: Turn, flight: Size, turns: Size } where turns > 0
+
+// Everything that will happen in a shift, whatever the player does.
+pub data Plan { departures: List<Departure>, arrivals: List<Arrival>, delays: List<Delay> = [] }
+  where arrivals.all(arrival => arrival.flight < departures.size)
+    and delays.all(delay => delay.flight < departures.size)
+
+pub type Move = park(Lane) | release(Lane) | wait
+
+pub data Sorted { bag: Bag, fate: Fate }
+
+pub type Shift {
+  pub readonly now: Turn = 0,
+  pub readonly flights: List<Flight>,
+  pub readonly hall: Hall = Hall.new(),
+  // What the sorter did on the last turn.
+  pub readonly last_sorted: Sorted? = none,
+  // The future is private, so that neither the screen nor a computer player can look ahead.
+  // The arrivals are those still to come, soonest first.
+  arrivals: List<Arrival>,
+  delays: List<Delay>,
+}
+  // No bag is missed while its flight could still take it.
+  claim every bag in @hall.missed {
+    bag.flight < @flights.size and @flights[bag.flight].window.closes <= @now
+  }
+  // Every notice is of a change that's still to come.
+  claim every flight in @flights {
+    if flight.notice is some(notice) { @now < notice.takes_effect }
+  }
+
+pub fn Shift.new(plan: Plan) -> Shift {
+  var shift = Shift {
+    flights: plan.departures.map(departure => Flight.new(departure.city, departure.window)),
+    arrivals: plan.arrivals.sorted_by(arrival => arrival.turn),
+    delays: plan.delays,
+  }
+
+  shift.begin_turn()
+  shift
+}
+
+pub table fate_at(status: Status) -> Fate {
+  :early  => :sent_back
+  :open   => :loaded
+  :closed => :missed
+}
+
+pub fn Shift.preview(self) -> [Arrival] { @arrivals.first_items(preview_size) }
+
+pub fn Shift.is_over(self) -> Bool { @arrivals.is_empty() and @hall.in_hand().is_empty() }
+
+// Plays one turn: the player moves, the sorter takes a bag off the loop, and the clock moves on.
+pub fn Shift.play(edit self, move: Move) {
+  match move {
+    :park(lane) => @hall.park(lane)
+    :release(lane) => @hall.release(lane)
+    :wait => {}
+  }
+
+  @run_sorter()
+  @advance_clock()
+  @begin_turn()
+}
+
+fn Shift.run_sorter(edit self) {
+  @last_sorted = none
+  bag = @hall.circling.first() else return
+  fate = fate_at(@flights[bag.flight].window.status(@now))
+  @hall.sort(fate)
+  @last_sorted = Sorted { bag, fate }
+}
+
+fn Shift.advance_clock(edit self) {
+  @now += 1
+  for edit flight in @flights { flight.advance_to(@now) }
+}
+
+fn Shift.begin_turn(edit self) {
+  @announce_delays()
+  @check_in_arrivals()
+  if @is_lost_cause() { @hall.clear_out() }
+}
+
+fn Shift.announce_delays(edit self) {
+  for delay in @delays {
+    // A delay that comes too late to be announced properly never happens.
+    if delay.announced == @now { _ = @flights[delay.flight].announce_delay(@now, delay.turns) }
+  }
+}
+
+fn Shift.check_in_arrivals(edit self) {
+  while @arrivals.first() is some(arrival) and arrival.turn <= @now {
+    @hall.check_in(@arrivals.remove(0).flight)
+  }
+}
+
+// Whether no more bags can be loaded, whatever the player does.
+fn Shift.is_lost_cause(self) -> Bool {
+  @arrivals.is_empty()
+    and @hall.in_hand().all(bag => @flights[bag.flight].window.status(@now) is :closed)
+}
