@@ -79,6 +79,10 @@ pub fn Hall.sort(edit self, fate: Fate) {
 // The bags that are neither loaded nor missed yet.
 pub fn Hall.in_hand(self) -> List<Bag> { @circling + @lanes.flat_map(bags => bags) + @waiting }
 
+pub fn Hall.is_clear(self) -> Bool {
+  @waiting.is_empty() and @circling.is_empty() and @lanes.all(bags => bags.is_empty())
+}
+
 // Gives up on every bag that's still in hand.
 pub fn Hall.clear_out(edit self) {
   @missed.append(replace(edit @circling, []))

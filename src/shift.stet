@@ -1,6 +1,6 @@
 // A shift, played one turn at a time.
-import ./flight { City, Flight, Status, Turn, Window }
-import ./hall { Bag, Fate, Hall, Lane }
+import ./flight { City, Flight, Notice, Status, Turn, Window }
+import ./hall { Bag, Fate, Hall, Lane, lane_capacity, lane_count }
 
 // How many of the coming bags the player can see.
 pub const preview_size = 5
@@ -60,10 +60,40 @@ pub table fate_at(status: Status) -> Fate {
 
 pub fn Shift.preview(self) -> [Arrival] { @arrivals.first_items(preview_size) }
 
-pub fn Shift.is_over(self) -> Bool { @arrivals.is_empty() and @hall.in_hand().is_empty() }
+pub fn Shift.is_over(self) -> Bool { @arrivals.is_empty() and @hall.is_clear() }
 
 // Plays one turn: the player moves, the sorter takes a bag off the loop, and the clock moves on.
 pub fn Shift.play(edit self, move: Move) {
+  // A move that's refused costs nothing, and waiting is never refused.
+  claim if fails { self == old self } else { @now == old @now + 1 }
+  claim fails == match move {
+    :park(lane) => (old @hall).waiting.is_empty() or (old @hall).lanes[lane].size == lane_capacity
+    :release(lane) => (old @hall).lanes[lane].is_empty()
+    :wait => false
+  }
+
+  // Only the move changes a lane, until they're all emptied at the end of the shift.
+  claim if succeeds and not @is_over() {
+    every lane in 0..lane_count { @hall.lanes[lane] == lane_after(old @hall, move, lane) }
+  }
+
+  // The loop keeps its order, and a bag is loaded exactly when it's first and its flight is open.
+  claim if succeeds and not @is_over() {
+    @hall.circling == behind_first(loop_after(old @hall, move))
+  }
+
+  claim if succeeds {
+    @hall.loaded == old @hall.loaded + boarding(loop_after(old @hall, move), old @flights, old @now)
+  }
+
+  // No flight closes earlier, and one only changes as its notice said that it would.
+  claim @flights.size == (old @flights).size
+  claim every at, was in old @flights { @flights[at].window.closes >= was.window.closes }
+  claim every at, was in old @flights {
+    @flights[at].window == was.window
+      or was.notice == Notice { takes_effect: @now, window: @flights[at].window }
+  }
+
   match move {
     :park(lane) => @hall.park(lane)
     :release(lane) => @hall.release(lane)
@@ -73,6 +103,29 @@ pub fn Shift.play(edit self, move: Move) {
   @run_sorter()
   @advance_clock()
   @begin_turn()
+}
+
+spec fn lane_after(hall: Hall, move: Move, lane: Lane) -> [Bag] {
+  match move {
+    :park(chosen) if chosen == lane and hall.waiting.size > 0 =>
+      hall.lanes[lane] + [hall.waiting[0]]
+    :release(chosen) if chosen == lane => []
+    else => hall.lanes[lane]
+  }
+}
+
+spec fn loop_after(hall: Hall, move: Move) -> [Bag] {
+  if move is :release(lane) { hall.circling + hall.lanes[lane] } else { hall.circling }
+}
+
+spec fn behind_first(bags: [Bag]) -> [Bag] {
+  if bags.size == 0 { [] } else { bags[1..] }
+}
+
+spec fn boarding(circling: [Bag], flights: [Flight], now: Int) -> [Bag] {
+  bag = circling.first() else return []
+  flight = flights.get(bag.flight) else return []
+  if flight.window.opens <= now < flight.window.closes { [bag] } else { [] }
 }
 
 fn Shift.run_sorter(edit self) {
