@@ -1,0 +1,26 @@
+import ./shift { Shift }
+
+test "a seed always gives the same plan, and another seed gives another" {
+  level = each(Level.all)
+  expect plan(level, 7) == plan(level, 7) and plan(level, 7) != plan(level, 8)
+}
+
+test "each flight has a city of its own, and bags that are all early" (level: Level, seed: Seed) {
+  drawn = plan(level, seed)
+  expect Set.of(drawn.departures.map(departure => departure.city)).size == level.flights
+  for flight, departure in drawn.departures {
+    bags = drawn.arrivals.filter(arrival => arrival.flight == flight)
+    expect bags.size >= 3 and bags.all(bag => bag.turn < departure.window.opens)
+  }
+}
+
+test "every delay happens, and an idle shift ends with every bag missed" (
+  level: Level,
+  seed: Seed,
+) {
+  drawn = plan(level, seed)
+  var shift = Shift.new(drawn)
+  while not shift.is_over() { shift.play(:wait) }
+  expect shift.flights.count(flight => flight.is_delayed) == level.delays
+  expect shift.hall.missed.size == drawn.arrivals.size
+}
