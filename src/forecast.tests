@@ -28,7 +28,10 @@ test "every forecast comes true, if no more delays are announced" (seed: u64) {
   })
 
   var shift = shift_of(flights, bags, delays)
-  for at in 0..12 { shift.play(:park(at % 2)) }
+  for at in 0..12 {
+    shift.play(if shift.hall.waiting.is_empty() { :wait } else { :park(at % 2) })
+  }
+
   if rng.chance(0.5) { shift.play(:release(1)) }
 
   expected = of_loop(shift) + of_lane(shift, 0)

@@ -76,6 +76,13 @@ pub fn Hall.sort(edit self, fate: Fate) {
   }
 }
 
+// Gives up on the waiting bags whose flights have closed, and keeps the others in order.
+// `is_closed` has an entry for each flight.
+pub fn Hall.remove_late(edit self, is_closed: [Bool]) {
+  @missed.extend(@waiting.filter(bag => is_closed[bag.flight]))
+  @waiting.retain(bag => not is_closed[bag.flight])
+}
+
 // The bags that are neither loaded nor missed yet.
 pub fn Hall.in_hand(self) -> List<Bag> { @circling + @lanes.flat_map(bags => bags) + @waiting }
 

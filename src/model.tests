@@ -55,6 +55,10 @@ fn Model.start_turn(edit self) {
     if @rows[at].due == @now { @send(at, :waiting) }
   }
 
+  for at in @queue(:waiting) {
+    if @now >= @gates[@rows[at].flight].closes { @send(at, :missed) }
+  }
+
   has_hope = @rows.any(row => {
     row.place is :due or (row.place is not :loaded and @now < @gates[row.flight].closes)
   })

@@ -60,6 +60,9 @@ pub table fate_at(status: Status) -> Fate {
 
 pub fn Shift.preview(self) -> [Arrival] { @arrivals.first_items(preview_size) }
 
+// This shift as the player knows it, with only the bags in the preview to come, and no more delays.
+pub fn Shift.as_known(self) -> Shift { Shift { ..self, arrivals: @preview(), delays: [] } }
+
 pub fn Shift.is_over(self) -> Bool { @arrivals.is_empty() and @hall.is_clear() }
 
 // Plays one turn: the player moves, the sorter takes a bag off the loop, and the clock moves on.
@@ -144,6 +147,7 @@ fn Shift.advance_clock(edit self) {
 fn Shift.begin_turn(edit self) {
   @announce_delays()
   @check_in_arrivals()
+  @hall.remove_late(@flights.map(flight => flight.window.status(@now) is :closed))
   if @is_lost_cause() { @hall.clear_out() }
 }
 

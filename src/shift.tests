@@ -22,6 +22,14 @@ test "a bag whose flight has closed keeps its place in the lane" {
   expect tags(shift.hall.lanes[0]) == [0, 1] and shift.hall.missed.is_empty()
 }
 
+test "a waiting bag is missed as soon as its flight closes, and needn't be parked" {
+  var shift = shift_of([(0, 2), (20, 28)], [(0, 1), (0, 0), (0, 1)])
+  shift.play(:wait)
+  expect shift.hall.missed.is_empty()
+  shift.play(:wait)
+  expect tags(shift.hall.missed) == [1] and tags(shift.hall.waiting) == [0, 2]
+}
+
 test "the shift ends when its last bag is loaded" {
   var shift = shift_of([(0, 9)], [(0, 0)])
   shift.play(:park(1))
@@ -33,7 +41,7 @@ test "the shift ends when its last bag is loaded" {
 test "the shift ends when no bag can be loaded, and those in hand are missed" {
   var shift = shift_of([(1, 2), (50, 60)], [(0, 0), (0, 0)])
   play_all(edit shift, [:park(0), :wait])
-  expect shift.is_over() and tags(shift.hall.missed) == [0, 1]
+  expect shift.is_over() and tags(shift.hall.missed) == [1, 0]
 }
 
 test "a delay sends back a bag that would have been loaded" {

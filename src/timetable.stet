@@ -7,9 +7,9 @@ import ./shift { Arrival, Delay, Departure, Plan }
 // which a bag checks in before its flight opens.
 pub table Level | title: Str | flights: Int | bags_each: Int | spacing: Int | max_lead: Int
     | delays: Int {
-  quiet   | "Quiet Tuesday" | 6  | 4 | 7 | 26 | 1
-  regular | "Morning wave"  | 10 | 4 | 6 | 32 | 3
-  holiday | "May holiday"   | 12 | 5 | 7 | 44 | 5
+  quiet   | "Quiet Tuesday" | 7  | 4 | 6 | 28 | 1
+  regular | "Morning wave"  | 10 | 4 | 6 | 37 | 3
+  holiday | "May holiday"   | 12 | 5 | 7 | 40 | 5
 }
 
 pub type Seed = u64
