@@ -63,6 +63,9 @@ pub fn Shift.preview(self) -> [Arrival] { @arrivals.first_items(preview_size) }
 // This shift as the player knows it, with only the bags in the preview to come, and no more delays.
 pub fn Shift.as_known(self) -> Shift { Shift { ..self, arrivals: @preview(), delays: [] } }
 
+// How many bags are still to be loaded or missed, including those that haven't checked in.
+pub fn Shift.bags_to_go(self) -> Size { @arrivals.size + @hall.in_hand().size }
+
 pub fn Shift.is_over(self) -> Bool { @arrivals.is_empty() and @hall.is_clear() }
 
 // Plays one turn: the player moves, the sorter takes a bag off the loop, and the clock moves on.

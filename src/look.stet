@@ -1,0 +1,36 @@
+// The styles and the wording that the parts of the screen share.
+import extra/tui { Color, Style }
+import ./flight { Turn }
+
+pub const columns = 80
+pub const rows = 24
+
+pub const plain = Style {}
+pub const faint = Style { dim: true }
+pub const strong = Style { bold: true }
+pub const good = Style { color: :green, bold: true }
+pub const warning = Style { color: :yellow, bold: true }
+pub const bad = Style { color: :red, bold: true }
+
+// The black on yellow of a Dutch airport's signs.
+pub const sign = Style { color: :numbered(16), background: :numbered(220), bold: true }
+
+// Flights that leave one after another have colors that are far apart.
+const flight_colors: List<u8> = [39, 208, 120, 213, 228, 141, 44, 203, 252, 148, 111, 180]
+
+pub fn flight_color(flight: Size) -> Color { :numbered(flight_colors[flight % flight_colors.size]) }
+
+// The style of a flight's bags, and of its code on the board.
+pub fn tag(flight: Size) -> Style {
+  Style { color: :numbered(16), background: flight_color(flight) }
+}
+
+const start_minute = 5 * 60
+const turn_minutes = 5
+
+pub fn clock(turn: Turn) -> Text {
+  minute = start_minute + turn * turn_minutes
+  "{(minute / 60).zero_pad(2)}:{(minute % 60).zero_pad(2)}"
+}
+
+expect [0, 11, 12, 100].map(turn => clock(turn)) == ["05:00", "05:55", "06:00", "13:20"]
