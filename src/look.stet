@@ -1,5 +1,5 @@
 // The styles and the wording that the parts of the screen share.
-import extra/tui { Color, Style }
+import extra/tui { Color, Run, Style }
 import ./flight { Turn }
 
 pub const columns = 80
@@ -11,6 +11,10 @@ pub const strong = Style { bold: true }
 pub const good = Style { color: :green, bold: true }
 pub const warning = Style { color: :yellow, bold: true }
 pub const bad = Style { color: :red, bold: true }
+pub const key = Style { color: :cyan, bold: true }
+
+// A bag whose flight has closed.
+pub const too_late = Style { color: :numbered(250), background: :numbered(238), strike: true }
 
 // The black on yellow of a Dutch airport's signs.
 pub const sign = Style { color: :numbered(16), background: :numbered(220), bold: true }
@@ -23,6 +27,11 @@ pub fn flight_color(flight: Size) -> Color { :numbered(flight_colors[flight % fl
 // The style of a flight's bags, and of its code on the board.
 pub fn tag(flight: Size) -> Style {
   Style { color: :numbered(16), background: flight_color(flight) }
+}
+
+// One row of keys, each with what it does.
+pub fn key_help(keys: [(Str, Str)]) -> List<Run> {
+  keys.flat_map(((name, action)) => [Run { text: name, style: key }, Run { text: " {action}   " }])
 }
 
 const start_minute = 5 * 60

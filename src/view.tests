@@ -43,3 +43,33 @@ test "a terminal that's too small says so, and no move is made blind" {
   expect type_keys(edit app, "  ", each((79, 24), (80, 23))).contains("needs 80 columns")
   expect app.shift.now == 0
 }
+
+test "the digits park bags in their lanes, and the letters below them release those lanes" {
+  (lane, park, release) = each((0, "1", "a"), (1, "2", "s"), (2, "3", "d"), (3, "4", "f"))
+  var app = app_with(shift_of([(0, 9)], [(0, 0), (0, 0), (7, 0)]))
+  _ = type_keys(edit app, park.repeat(2))
+  expect app.shift.hall.lanes[lane].size == 2
+  screen = type_keys(edit app, release)
+  expect line_with(screen, "Sorter").contains("◄─ ATH✓───") and screen.contains("Loaded for Athens")
+  expect line_with(screen, "Coming").trim() == "Coming    ATH in 4"
+}
+
+test "a lane shows its first bag by the way out, and what releasing it now would do" {
+  var app = app_with(shift_of([(0, 2), (3, 9), (20, 28)], [(0, 0), (0, 1), (0, 2), (0, 1)]))
+  expect line_with(type_keys(edit app, "222"), "2►").trim()
+    == "│         ├─2►   ·     ·     ·    CUR↺  BON✓  ATH✗ ►s─┤  1 load 1 back 1 miss"
+}
+
+test "a refused move says why until the next move, and takes no turn" {
+  var app = app_with(shift_of([(20, 28)], List.filled(7, (Size(0), Size(0)))))
+  expect type_keys(edit app, "d").contains("Lane 3 is empty")
+  expect type_keys(edit app, "1111111").contains("Lane 1 is full")
+  expect not type_keys(edit app, "2").contains("is full")
+  expect type_keys(edit app, "2").contains("No bag is waiting") and app.shift.now == 7
+}
+
+test "bags that don't fit on the belt or the loop are counted" {
+  var app = app_with(shift_of([(50, 58)], List.filled(30, (Size(0), Size(0)))))
+  expect line_with(type_keys(edit app, ""), "Waiting").ends_with(" +20")
+  expect line_with(type_keys(edit app, "111111222222as"), "Sorter").contains(" +4 ")
+}
