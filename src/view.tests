@@ -1,6 +1,8 @@
 // A Session runs the view with no terminal.
 import ./helpers { shift_of }
+import ./rival
 import ./shift { Delay, Shift }
+import ./timetable { Level }
 
 fn app_with(shift: Shift) -> App { App { level: :quiet, seed: 1, shift } }
 
@@ -72,4 +74,30 @@ test "bags that don't fit on the belt or the loop are counted" {
   var app = app_with(shift_of([(50, 58)], List.filled(30, (Size(0), Size(0)))))
   expect line_with(type_keys(edit app, ""), "Waiting").ends_with(" +20")
   expect line_with(type_keys(edit app, "111111222222as"), "Sorter").contains(" +4 ")
+}
+
+test "the results count each flight's bags, and stay up however many moves are typed ahead" {
+  var app = app_with(shift_of([(0, 9), (0, 1)], [(0, 0), (0, 1), (0, 0)]))
+  screen = type_keys(edit app, "11a  1234asdf ")
+  expect screen.contains("You loaded 2 of 3 bags.") and app.shift.now == 4
+  expect line_with(screen, "Athens").trim() == "ATH  Athens    2 of 2  ■ ■"
+  expect line_with(screen, "Bonaire").trim() == "BON  Bonaire   0 of 1  ✗"
+}
+
+test "a player who makes the rival's moves gets her score, and r replays the shift" {
+  var app = App.new(5)
+  app.start(each(Level.all))
+  start = copy app
+  while app.page is :playing {
+    _ = type_keys(edit app, match rival.choose(app.shift) {
+      :park(lane) => "{park_keys[lane]}"
+      :release(lane) => "{release_keys[lane]}"
+      :wait => " "
+    })
+  }
+
+  score = app.shift.hall.loaded.size
+  expect type_keys(edit app, "").contains("Marijke worked the same shift, and loaded {score}.")
+  _ = type_keys(edit app, "r")
+  expect app == start
 }
