@@ -1,10 +1,15 @@
 // The state of the interface, and what the player can do to it.
 import ./hall { Refusal }
 import ./rival
-import ./shift { Move, Shift }
+import ./shift { Move, Plan, Shift }
 import ./timetable { Level, Seed }
 
-pub type Page = playing | results(rival_score: Size)
+pub type Page =
+  | menu
+  | playing
+  | help
+  | leaving  // Asks before a shift is abandoned.
+  | results(rival_score: Size)
 
 pub data App {
   level: Level,
@@ -15,9 +20,13 @@ pub data App {
   refusal: Refusal? = none,
 }
 
+// The menu doesn't show a shift, so it has an empty one.
 pub fn App.new(seed: Seed) -> App {
-  App { level: :regular, seed, shift: Shift.new(timetable.plan(:regular, seed)) }
+  App { level: :quiet, seed, shift: Shift.new(Plan { departures: [], arrivals: [] }), page: :menu }
 }
+
+// Goes back to the menu, which then offers the next seed's shifts.
+pub fn App.move_on(edit self) { self = App.new(@seed +% 1) }
 
 // Starts the shift that this level has for the current seed.
 pub fn App.start(edit self, level: Level) {

@@ -13,10 +13,22 @@ with Env = FakeEnv.new(),
 test "q quits, and the terminal is put back" {
   // If the q were lost, the program would rightly keep running.
   run_as_written()
-  Stdin.after(1s, " ")
-  Stdin.after(2s, "q")
+  Stdin.after(1s, "1")
+  Stdin.after(2s, "qy")
   expect main() == 0 and Terminal.mode is :normal
   expect Stdout.out.contains("Departures")
+}
+
+test "--seed chooses the shift" {
+  run_as_written()
+  Env.arguments = ["--seed", "4711"]
+  Stdin.after(1s, "q")
+  expect main() == 0 and Stdout.out.contains("Shift 4711")
+}
+
+test "a seed that isn't a whole number from 0 up is refused" {
+  Env.arguments = ["--seed", each("-1", "x", "18446744073709551616")]
+  expect main() == 2
 }
 
 test "Ctrl-C isn't a success" {

@@ -6,8 +6,11 @@ import ./board_view
 import ./hall { Refusal, lane_count }
 import ./hall_view { park_keys, release_keys }
 import ./look
+import ./menu_view { level_keys }
 import ./results_view
+import ./timetable { Level }
 
+const title = " EARLY BAG LANES"
 const message_row = look.rows - 2
 
 // This runs again after every key, so it changes the state only inside a handler.
@@ -29,9 +32,33 @@ pub fn show(edit app: App) {
 
 fn handle_keys(edit app: App) {
   match app.page {
-    :playing => handle_moves(edit app)
-    // The keys that make moves do nothing here, so that one too many can't dismiss the results.
-    :results(_) => if ui.is_pressed(:char('r')) { app.start(app.level) }
+    :menu => handle_menu(edit app)
+    :playing => {
+      handle_moves(edit app)
+      if ui.is_pressed(:char('?')) { app.page = :help }
+      if ui.is_pressed(:char('q')) { app.page = :leaving }
+    }
+    :help => {
+      if ui.is_pressed(:escape) or ui.is_pressed(:char('?')) { app.page = :playing }
+      if ui.is_pressed(:char('q')) { app.page = :leaving }
+    }
+    // The keys that make moves do nothing on these pages, so that one too many does no harm.
+    :leaving => {
+      if ui.is_pressed(:char('y')) { ui.quit() }
+      if ui.is_pressed(:char('m')) { app.move_on() }
+      if ui.is_pressed(:escape) or ui.is_pressed(:char('n')) { app.page = :playing }
+    }
+    :results(_) => {
+      if ui.is_pressed(:char('r')) { app.start(app.level) }
+      if ui.is_pressed(:char('m')) { app.move_on() }
+      if ui.is_pressed(:char('q')) { ui.quit() }
+    }
+  }
+}
+
+fn handle_menu(edit app: App) {
+  for at, level in Level.all {
+    if ui.is_pressed(:char(level_keys[at])) { app.start(level) }
   }
 
   if ui.is_pressed(:char('q')) { ui.quit() }
@@ -47,15 +74,21 @@ fn handle_moves(edit app: App) {
 }
 
 table keys_on(page: Page) -> List<(Str, Str)> {
-  :playing    => [("1234", "park"), ("asdf", "release"), ("Space", "wait"), ("q", "quit")]
-  :results(_) => [("r", "replay this shift"), ("q", "quit")]
+  :menu       => [("123", "start a shift"), ("q", "quit")]
+  :playing    => [("1234", "park"), ("asdf", "release"), ("Space", "wait"), ("?", "help"), ("q", "quit")]
+  :help       => [("Esc", "back to the shift")]
+  :leaving    => [("y", "yes, quit"), ("n", "no, keep playing"), ("m", "menu")]
+  :results(_) => [("r", "replay this shift"), ("m", "menu, for a new one"), ("q", "quit")]
 }
 
 fn picture(app: App) -> Frame {
   var frame = Frame.new((look.columns, look.rows))
   draw_header(edit frame, app)
   match app.page {
-    :playing => draw_shift(edit frame, app)
+    :menu => menu_view.draw_menu(edit frame, app.seed)
+    :playing => draw_shift(edit frame, app, app.refusal.map(refusal => explain(refusal)) else "")
+    :help => menu_view.draw_help(edit frame)
+    :leaving => draw_shift(edit frame, app, "Abandon this shift?")
     :results(rival_score) => results_view.draw(edit frame, app, rival_score)
   }
 
@@ -63,10 +96,10 @@ fn picture(app: App) -> Frame {
   frame
 }
 
-fn draw_shift(edit frame: Frame, app: App) {
+fn draw_shift(edit frame: Frame, app: App, message: Str) {
   board_view.draw(edit frame, 1, app.shift)
   hall_view.draw(edit frame, 14, app.shift)
-  if app.refusal is some(refusal) { frame.put(1, message_row, explain(refusal), look.bad) }
+  frame.put(1, message_row, message, look.bad)
 }
 
 fn explain(refusal: Refusal) -> Text {
@@ -79,8 +112,12 @@ fn explain(refusal: Refusal) -> Text {
 }
 
 fn draw_header(edit frame: Frame, app: App) {
+  if app.page is :menu {
+    return frame.put(0, 0, title.pad_end(look.columns), look.sign)
+  }
+
   hall = app.shift.hall
-  title = " EARLY BAG LANES  {look.clock(app.shift.now)}  {app.level.title}"
+  heading = "{title}  {look.clock(app.shift.now)}  {app.level.title}"
   score = "Loaded {hall.loaded.size}   Missed {hall.missed.size}   To go {app.shift.bags_to_go()} "
-  frame.put(0, 0, title + score.pad_start(look.columns - title.size), look.sign)
+  frame.put(0, 0, heading + score.pad_start(look.columns - heading.size), look.sign)
 }

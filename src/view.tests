@@ -41,7 +41,7 @@ test "a delay is on the board for three turns before it reshuffles the flights" 
 }
 
 test "a terminal that's too small says so, and no move is made blind" {
-  var app = App.new(1)
+  var app = app_with(shift_of([(2, 5)], [(0, 0)]))
   expect type_keys(edit app, "  ", each((79, 24), (80, 23))).contains("needs 80 columns")
   expect app.shift.now == 0
 }
@@ -100,4 +100,36 @@ test "a player who makes the rival's moves gets her score, and r replays the shi
   expect type_keys(edit app, "").contains("Marijke worked the same shift, and loaded {score}.")
   _ = type_keys(edit app, "r")
   expect app == start
+}
+
+test "the menu starts each level, and offers the next seed after a shift" {
+  (key, name) = each(("1", "Quiet Tuesday"), ("2", "Morning wave"), ("3", "May holiday"))
+  var app = App.new(41)
+  expect type_keys(edit app, "").contains("Shift 41")
+  expect type_keys(edit app, key).contains("05:00  {name}")
+  expect type_keys(edit app, "qm").contains("Shift 42")
+}
+
+test "help and a q by mistake leave the shift as it was" {
+  var app = App.new(41)
+  _ = type_keys(edit app, "2  ")
+  before = copy app
+  expect type_keys(edit app, "?1 a").contains("first in, first out")
+  expect type_keys(edit app, "?q1 aq").contains("Abandon this shift?")
+  _ = type_keys(edit app, each("n", "\x1b"))
+  expect app == before
+}
+
+test "no keys break the game, and the score always adds up" (seed: u64, choices: List<u8>) {
+  var app = App.new(seed), session = ui.Session.new((80, 24))
+  _ = session.render((edit provider) => with ui.View = edit provider { show(edit app) })
+  for choice in choices {
+    events = session.active_events()
+    session.send_event(events[choice % events.size])
+    _ = session.render((edit provider) => with ui.View = edit provider { show(edit app) })
+    if session.has_quit() { return }
+    if app.page is :menu { continue }
+    counted = app.shift.hall.loaded.size + app.shift.hall.missed.size + app.shift.bags_to_go()
+    expect counted == timetable.plan(app.level, app.seed).arrivals.size
+  }
 }
