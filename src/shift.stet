@@ -100,6 +100,13 @@ pub fn Shift.play(edit self, move: Move) {
       or was.notice == Notice { takes_effect: @now, window: @flights[at].window }
   }
 
+  // A notice is never taken back or altered.
+  claim every at, was in old @flights {
+    if was.notice is some(notice) {
+      @flights[at].notice == notice or @flights[at].window == notice.window
+    }
+  }
+
   match move {
     :park(lane) => @hall.park(lane)
     :release(lane) => @hall.release(lane)
