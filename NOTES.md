@@ -12,3 +12,12 @@
 4. A bag that reaches the sorter is loaded if its flight is open, and never otherwise. No bag is missed while its flight could still take it.
 5. A move that's refused costs me nothing, and I always have a move until the shift ends.
 6. What the screen says will become of a bag does, unless a new delay is announced first.
+
+## Other rules
+- A turn is five minutes on the clock, which starts at 05:00. A flight is open for nine turns, unless a delay holds it open.
+- A delay moves a flight's opening and its closing. If the flight opens before the delay takes effect, it stays open, and only its closing moves.
+- The waiting belt and the loop have no limit. A bag that comes back queues behind those that are waiting, and ahead of the next turn's arrivals.
+- A shift ends once every bag has checked in and none can still be loaded. Any that are left in lanes or on the loop are missed.
+- The board lists the ten flights that close first.
+- Replaying a shift keeps its seed, and going back to the menu moves on to the next seed.
+- On a terminal that's too small, the game waits, and only q works.
