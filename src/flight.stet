@@ -48,6 +48,11 @@ pub type Flight {
 }
   // A notice only makes a flight close later, and takes effect while there's still time to.
   claim if @notice is some(notice) { notice.takes_effect < @window.closes < notice.window.closes }
+  // It moves the opening as far as the closing, unless the flight opens before it takes effect.
+  claim if @notice is some(notice) {
+    notice.window.opens - @window.opens
+      == if @window.opens < notice.takes_effect { 0 } else { notice.window.closes - @window.closes }
+  }
 
 pub fn Flight.new(city: City, window: Window) -> Flight { Flight { city, window } }
 
@@ -62,7 +67,9 @@ pub fn Flight.announce_delay(edit self, now: Turn, turns: Size) -> Bool {
   claim result == (old @notice is none and now + warning_turns < @window.closes)
   claim if not result { self == old self }
   claim if result {
-    @notice is some(notice) and notice.takes_effect == now + warning_turns
+    @notice is some(notice)
+      and notice.takes_effect == now + warning_turns
+      and notice.window.closes == @window.closes + turns
   }
 
   takes_effect = now + warning_turns

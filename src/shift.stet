@@ -42,6 +42,14 @@ pub type Shift {
   }
 
 pub fn Shift.new(plan: Plan) -> Shift {
+  claim result.now == 0 and result.flights.size == plan.departures.size
+  claim every at, flight in result.flights {
+    flight.city == plan.departures[at].city and flight.window == plan.departures[at].window
+  }
+
+  claim result.delays == plan.delays
+  claim every at, flight in result.flights { has_planned_notice_if_any(flight, at, plan.delays, 0) }
+
   var shift = Shift {
     flights: plan.departures.map(departure => Flight.new(departure.city, departure.window)),
     arrivals: plan.arrivals.sorted_by(arrival => arrival.turn),
@@ -107,6 +115,23 @@ pub fn Shift.play(edit self, move: Move) {
     }
   }
 
+  // A flight never turns early again once it has opened, and never reopens once it has closed.
+  claim every at, was in old @flights {
+    if was.window.opens <= old @now { @flights[at].window.opens == was.window.opens }
+  }
+
+  claim every at, was in old @flights {
+    if was.window.closes <= old @now { @flights[at] == was }
+  }
+
+  claim every at, was in old @flights { @flights[at].city == was.city }
+
+  // A new notice is of a delay that was planned for this turn, and gives a full warning.
+  claim @delays == old @delays
+  claim every at, was in old @flights {
+    @flights[at].notice == was.notice or has_planned_notice_if_any(@flights[at], at, @delays, @now)
+  }
+
   match move {
     :park(lane) => @hall.park(lane)
     :release(lane) => @hall.release(lane)
@@ -116,6 +141,16 @@ pub fn Shift.play(edit self, move: Move) {
   @run_sorter()
   @advance_clock()
   @begin_turn()
+}
+
+// The three turns are those that the help page promises, so they aren't taken from `warning_turns`.
+spec fn has_planned_notice_if_any(flight: Flight, at: Int, delays: [Delay], now: Int) -> Bool {
+  notice = flight.notice else return true
+  notice.takes_effect == now + 3 and any delay in delays {
+    delay.announced == now
+      and delay.flight == at
+      and notice.window.closes == flight.window.closes + delay.turns
+  }
 }
 
 spec fn lane_after(hall: Hall, move: Move, lane: Lane) -> [Bag] {

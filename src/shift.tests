@@ -53,6 +53,14 @@ test "a delay sends back a bag that would have been loaded" {
   expect tags(shift.hall.waiting) == [0]
 }
 
+test "of two delays for one flight, the second happens only if the first has taken effect" {
+  (announced, closes) = each((1, 25), (3, 25), (4, 27))
+  delays = [Delay { announced: 1, flight: 0, turns: 5 }, Delay { announced, flight: 0, turns: 2 }]
+  var shift = shift_of([(10, 20)], [(0, 0)], delays)
+  for _ in 0..7 { shift.play(:wait) }
+  expect shift.flights[0].window == Window { opens: closes - 10, closes }
+}
+
 test "a refused move takes no time" {
   var shift = shift_of([(4, 8)], [(3, 0)])
   expect shift.play(:park(0)) fails :nothing_waiting
