@@ -92,6 +92,8 @@ pub fn Hall.is_clear(self) -> Bool {
 
 // Gives up on every bag that's still in hand.
 pub fn Hall.clear_out(edit self) {
+  claim @is_clear() and (old @missed).is_prefix_of(@missed)
+
   @missed.append(replace(edit @circling, []))
   for lane in 0..lane_count { @missed.append(replace(edit @lanes[lane], [])) }
   @missed.append(replace(edit @waiting, []))

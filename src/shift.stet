@@ -40,8 +40,14 @@ pub type Shift {
   claim every flight in @flights {
     if flight.notice is some(notice) { @now < notice.takes_effect }
   }
+  claim every later, arrival in @arrivals {
+    every sooner in 0..later { @arrivals[sooner].turn <= arrival.turn }
+  }
 
 pub fn Shift.new(plan: Plan) -> Shift {
+  spec planned = plan.arrivals.sorted_by(arrival => arrival.turn)
+
+  // The board starts as planned.
   claim result.now == 0 and result.flights.size == plan.departures.size
   claim every at, flight in result.flights {
     flight.city == plan.departures[at].city and flight.window == plan.departures[at].window
@@ -49,6 +55,11 @@ pub fn Shift.new(plan: Plan) -> Shift {
 
   claim result.delays == plan.delays
   claim every at, flight in result.flights { has_planned_notice_if_any(flight, at, plan.delays, 0) }
+
+  // The bags that are due at the start check in at once, and all the others are still to come.
+  claim result.arrivals == planned.filter(arrival => arrival.turn > 0)
+  claim result.hall.checked_in == due(planned, 0).size
+  claim has_dropped_late(result, with_tags(due(planned, 0), 0), [])
 
   var shift = Shift {
     flights: plan.departures.map(departure => Flight.new(departure.city, departure.window)),
@@ -98,6 +109,26 @@ pub fn Shift.play(edit self, move: Move) {
 
   claim if succeeds {
     @hall.loaded == old @hall.loaded + boarding(loop_after(old @hall, move), old @flights, old @now)
+  }
+
+  // Each bag checks in on the turn that it's due.
+  claim if succeeds {
+    @arrivals == (old @arrivals).filter(arrival => arrival.turn > @now)
+      and @hall.checked_in == old @hall.checked_in + due(old @arrivals, @now).size
+  }
+
+  // The belt keeps its order, and a bag that's sent back joins its end, ahead of the new arrivals.
+  // A bag only leaves it by being parked, or by being missed as soon as its flight has closed.
+  claim if succeeds {
+    sorted = loop_after(old @hall, move)
+    belt = belt_after(old @hall, move)
+      + first_if(:early, sorted, old @flights, old @now)
+      + with_tags(due(old @arrivals, @now), old @hall.checked_in)
+    has_dropped_late(
+      self,
+      belt,
+      old @hall.missed + first_if(:closed, sorted, old @flights, old @now),
+    )
   }
 
   // No flight closes earlier, and one only changes as its notice said that it would.
@@ -153,6 +184,18 @@ spec fn has_planned_notice_if_any(flight: Flight, at: Int, delays: [Delay], now:
   }
 }
 
+spec fn only_gained_notices(before: [Flight], after: [Flight], delays: [Delay], now: Int) -> Bool {
+  after.size == before.size and every at, was in before {
+    flight = after[at]
+    flight.window == was.window
+      and flight.city == was.city
+      and (flight == was
+        or (was.notice is none
+          and flight.notice is not none
+          and has_planned_notice_if_any(flight, at, delays, now)))
+  }
+}
+
 spec fn lane_after(hall: Hall, move: Move, lane: Lane) -> [Bag] {
   match move {
     :park(chosen) if chosen == lane and hall.waiting.size > 0 =>
@@ -166,6 +209,46 @@ spec fn loop_after(hall: Hall, move: Move) -> [Bag] {
   if move is :release(lane) { hall.circling + hall.lanes[lane] } else { hall.circling }
 }
 
+spec fn belt_after(hall: Hall, move: Move) -> [Bag] {
+  if move is :park(_) { behind_first(hall.waiting) } else { hall.waiting }
+}
+
+spec fn due(arrivals: [Arrival], now: Int) -> [Arrival] {
+  arrivals.filter(arrival => arrival.turn <= now)
+}
+
+spec fn with_tags(arrivals: [Arrival], first_tag: Size) -> [Bag] {
+  require first_tag + arrivals.size <= 1 << 56
+  claim result.size == arrivals.size
+  claim every at, bag in result {
+    bag.tag == first_tag + at and bag.flight == arrivals[at].flight
+  }
+
+  last = arrivals.last() else return []
+  ahead = arrivals[..arrivals.size - 1]
+  with_tags(ahead, first_tag) + [Bag { tag: first_tag + ahead.size, flight: last.flight }]
+}
+
+spec fn is_late(bag: Bag, flights: [Flight], now: Int) -> Bool {
+  bag.flight < flights.size and flights[bag.flight].window.closes <= now
+}
+
+// Whether the late bags on `belt` have been added to `missed`, and the others are waiting in order.
+// No other bag is missed unless the shift is over.
+spec fn has_dropped_late(shift: Shift, belt: [Bag], missed: [Bag]) -> Bool {
+  late = belt.filter(bag => is_late(bag, shift.flights, shift.now))
+  shift.hall.waiting == belt.filter(bag => not is_late(bag, shift.flights, shift.now))
+    and (missed + late).is_prefix_of(shift.hall.missed)
+    and (shift.is_over() or shift.hall.missed == missed + late)
+}
+
+// The first bag on the loop, if its flight has this status.
+spec fn first_if(status: Status, circling: [Bag], flights: [Flight], now: Turn) -> [Bag] {
+  bag = circling.first() else return []
+  flight = flights.get(bag.flight) else return []
+  if flight.window.status(now) == status { [bag] } else { [] }
+}
+
 spec fn behind_first(bags: [Bag]) -> [Bag] {
   if bags.size == 0 { [] } else { bags[1..] }
 }
@@ -177,6 +260,11 @@ spec fn boarding(circling: [Bag], flights: [Flight], now: Int) -> [Bag] {
 }
 
 fn Shift.run_sorter(edit self) {
+  claim @hall.circling == behind_first(old @hall.circling)
+  claim @hall.loaded == old @hall.loaded + boarding(old @hall.circling, @flights, @now)
+  claim @hall.waiting == old @hall.waiting + first_if(:early, old @hall.circling, @flights, @now)
+  claim @hall.missed == old @hall.missed + first_if(:closed, old @hall.circling, @flights, @now)
+
   @last_sorted = none
   bag = @hall.circling.first() else return
   fate = fate_at(@flights[bag.flight].window.status(@now))
@@ -185,18 +273,45 @@ fn Shift.run_sorter(edit self) {
 }
 
 fn Shift.advance_clock(edit self) {
+  claim @now == old @now + 1 and @flights.size == (old @flights).size
+  claim every at, was in old @flights {
+    flight = @flights[at]
+    if was.notice is some(notice) and notice.takes_effect == @now {
+      flight.window == notice.window and flight.notice is none and flight.city == was.city
+    } else {
+      flight == was
+    }
+  }
+
   @now += 1
   for edit flight in @flights { flight.advance_to(@now) }
 }
 
 fn Shift.begin_turn(edit self) {
+  claim only_gained_notices(old @flights, @flights, @delays, @now)
+  claim @hall.loaded == old @hall.loaded
+  claim @is_over() or (@hall.lanes == old @hall.lanes and @hall.circling == old @hall.circling)
+  claim @arrivals == (old @arrivals).filter(arrival => arrival.turn > @now)
+  claim @hall.checked_in == old @hall.checked_in + due(old @arrivals, @now).size
+  claim has_dropped_late(
+    self,
+    old @hall.waiting + with_tags(due(old @arrivals, @now), old @hall.checked_in),
+    old @hall.missed,
+  )
+
   @announce_delays()
   @check_in_arrivals()
+  spec belt = @hall.waiting
   @hall.remove_late(@flights.map(flight => flight.window.status(@now) is :closed))
+  prove @hall.waiting == belt.filter(bag => not is_late(bag, @flights, @now))
+  prove @hall.missed == old @hall.missed + belt.filter(bag => is_late(bag, @flights, @now))
+  prove if @is_lost_cause() { @hall.waiting.size == 0 }
   if @is_lost_cause() { @hall.clear_out() }
 }
 
 fn Shift.announce_delays(edit self) {
+  claim only_gained_notices(old @flights, @flights, @delays, @now)
+
   for delay in @delays {
     // A delay that comes too late to be announced properly never happens.
     if delay.announced == @now { _ = @flights[delay.flight].announce_delay(@now, delay.turns) }
@@ -204,8 +319,29 @@ fn Shift.announce_delays(edit self) {
 }
 
 fn Shift.check_in_arrivals(edit self) {
+  claim @arrivals == (old @arrivals).filter(arrival => arrival.turn > @now)
+  claim @hall.checked_in == old @hall.checked_in + due(old @arrivals, @now).size
+  claim @hall.waiting
+    == old @hall.waiting + with_tags(due(old @arrivals, @now), old @hall.checked_in)
+
+  spec planned = @arrivals
   while @arrivals.first() is some(arrival) and arrival.turn <= @now {
+    spec done = @hall.checked_in - old @hall.checked_in
+
+    invariant 0 <= done <= planned.size and @arrivals == planned[done..]
+    invariant every at in 0..done { planned[at].turn <= @now }
+    invariant @hall.waiting == old @hall.waiting + with_tags(planned[..done], old @hall.checked_in)
+
     @hall.check_in(@arrivals.remove(0).flight)
+  }
+
+  proof {
+    arrived = planned[..planned.size - @arrivals.size]
+    prove planned == arrived + @arrivals
+    prove every arrival in @arrivals { arrival.turn > @now }
+    prove due(arrived, @now) == arrived
+    prove due(@arrivals, @now).size == 0
+    prove due(planned, @now) == arrived
   }
 }
 

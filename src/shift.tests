@@ -30,6 +30,18 @@ test "a waiting bag is missed as soon as its flight closes, and needn't be parke
   expect tags(shift.hall.missed) == [1] and tags(shift.hall.waiting) == [0, 2]
 }
 
+test "a bag that's sent back queues behind those waiting, and ahead of the next turn's arrivals" {
+  var shift = shift_of([(20, 28)], [(0, 0), (0, 0), (2, 0)])
+  play_all(edit shift, [:park(0), :release(0)])
+  expect tags(shift.hall.waiting) == [1, 0, 2]
+}
+
+test "a bag that checks in after its flight has closed is missed at once" {
+  var shift = shift_of([(0, 1), (20, 28)], [(1, 1), (1, 0), (1, 1)])
+  shift.play(:wait)
+  expect tags(shift.hall.missed) == [1] and tags(shift.hall.waiting) == [0, 2]
+}
+
 test "the shift ends when its last bag is loaded" {
   var shift = shift_of([(0, 9)], [(0, 0)])
   shift.play(:park(1))
