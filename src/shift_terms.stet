@@ -1,0 +1,87 @@
+// The terms that a shift's claims are written in. None of this runs in the game.
+part of shift
+
+spec fn lane_after(hall: Hall, move: Move, lane: Lane) -> [Bag] {
+  match move {
+    :park(chosen) if chosen == lane and hall.waiting.size > 0 =>
+      hall.lanes[lane] + [hall.waiting[0]]
+    :release(chosen) if chosen == lane => []
+    else => hall.lanes[lane]
+  }
+}
+
+spec fn loop_after(hall: Hall, move: Move) -> [Bag] {
+  if move is :release(lane) { hall.circling + hall.lanes[lane] } else { hall.circling }
+}
+
+spec fn belt_after(hall: Hall, move: Move) -> [Bag] {
+  if move is :park(_) { behind_first(hall.waiting) } else { hall.waiting }
+}
+
+spec fn due(arrivals: [Arrival], now: Int) -> [Arrival] {
+  arrivals.filter(arrival => arrival.turn <= now)
+}
+
+spec fn with_tags(arrivals: [Arrival], first_tag: Size) -> [Bag] {
+  require first_tag + arrivals.size <= 1 << 56
+  claim result.size == arrivals.size
+  claim every at, bag in result {
+    bag.tag == first_tag + at and bag.flight == arrivals[at].flight
+  }
+
+  last = arrivals.last() else return []
+  ahead = arrivals[..arrivals.size - 1]
+  with_tags(ahead, first_tag) + [Bag { tag: first_tag + ahead.size, flight: last.flight }]
+}
+
+spec fn is_late(bag: Bag, flights: [Flight], now: Int) -> Bool {
+  bag.flight < flights.size and flights[bag.flight].window.closes <= now
+}
+
+// Whether the late bags on `belt` have been added to `missed`, and the others are waiting in order.
+// No other bag is missed unless the shift is over.
+spec fn has_dropped_late(shift: Shift, belt: [Bag], missed: [Bag]) -> Bool {
+  late = belt.filter(bag => is_late(bag, shift.flights, shift.now))
+  shift.hall.waiting == belt.filter(bag => not is_late(bag, shift.flights, shift.now))
+    and (missed + late).is_prefix_of(shift.hall.missed)
+    and (shift.is_over() or shift.hall.missed == missed + late)
+}
+
+// The first bag on the loop, if its flight has this status.
+spec fn first_if(status: Status, circling: [Bag], flights: [Flight], now: Turn) -> [Bag] {
+  bag = circling.first() else return []
+  flight = flights.get(bag.flight) else return []
+  if flight.window.status(now) == status { [bag] } else { [] }
+}
+
+spec fn behind_first(bags: [Bag]) -> [Bag] {
+  if bags.size == 0 { [] } else { bags[1..] }
+}
+
+spec fn boarding(circling: [Bag], flights: [Flight], now: Int) -> [Bag] {
+  bag = circling.first() else return []
+  flight = flights.get(bag.flight) else return []
+  if flight.window.opens <= now < flight.window.closes { [bag] } else { [] }
+}
+
+// The three turns are those that the help page promises, so they aren't taken from `warning_turns`.
+spec fn has_planned_notice_if_any(flight: Flight, at: Int, delays: [Delay], now: Int) -> Bool {
+  notice = flight.notice else return true
+  notice.takes_effect == now + 3 and any delay in delays {
+    delay.announced == now
+      and delay.flight == at
+      and notice.window.closes == flight.window.closes + delay.turns
+  }
+}
+
+spec fn only_gained_notices(before: [Flight], after: [Flight], delays: [Delay], now: Int) -> Bool {
+  after.size == before.size and every at, was in before {
+    flight = after[at]
+    flight.window == was.window
+      and flight.city == was.city
+      and (flight == was
+        or (was.notice is none
+          and flight.notice is not none
+          and has_planned_notice_if_any(flight, at, delays, now)))
+  }
+}
