@@ -33,12 +33,42 @@ pub type Hall {
       == if 0 <= tag < @checked_in { 1 } else { 0 }
   }
   claim every bags in @lanes { bags.size <= lane_capacity }
+  // Being loaded or missed is final.
+  claim every method {
+    (old @loaded).is_prefix_of(@loaded) and (old @missed).is_prefix_of(@missed)
+  }
+  // A bag never changes its flight.
+  claim every method {
+    every bag: Bag {
+      if (old self).holds(bag) { @holds(bag) }
+    }
+  }
+  claim every method except [check_in] {
+    every flight: Size { @bags_for(flight) == (old self).bags_for(flight) }
+  }
 
 spec fn tagged(bags: [Bag], tag: Int) -> Int { bags.count(bag => bag.tag == tag) }
+
+// Whether this tag is in any of the five places, on a bag for this flight.
+pub spec fn Hall.holds(self, bag: Bag) -> Bool { @count(each => each == bag) > 0 }
+
+pub spec fn Hall.bags_for(self, flight: Int) -> Int { @count(bag => bag.flight == flight) }
+
+spec fn Hall.count(self, is_counted: fn(Bag) -> Bool) -> Int {
+  @waiting.count(is_counted)
+    + @lanes.sum(bags => bags.count(is_counted))
+    + @circling.count(is_counted)
+    + @loaded.count(is_counted)
+    + @missed.count(is_counted)
+}
 
 pub fn Hall.new() -> Hall { Hall {} }
 
 pub fn Hall.check_in(edit self, flight: Size) {
+  claim every other: Size {
+    @bags_for(other) == (old self).bags_for(other) + if other == flight { 1 } else { 0 }
+  }
+
   @waiting.push(Bag { tag: @checked_in, flight })
   @checked_in += 1
 }

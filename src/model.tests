@@ -102,6 +102,10 @@ fn expect_same(shift: Shift, model: Model) {
   expect tags(shift.hall.circling) == model.queue(:circling)
   expect tags(shift.hall.loaded) == model.queue(:loaded)
   expect tags(shift.hall.missed).sorted() == model.queue(:missed).sorted()
+  for bag in shift.hall.in_hand() + shift.hall.loaded + shift.hall.missed {
+    expect bag.flight == model.rows[bag.tag].flight
+  }
+
   for at, flight in shift.flights {
     expect flight.window.opens == model.gates[at].opens
     expect flight.window.closes == model.gates[at].closes

@@ -62,11 +62,19 @@ pub fn Shift.new(plan: Plan) -> Shift {
   claim result.arrivals == planned.filter(arrival => arrival.turn > 0)
   claim result.hall.checked_in == due(planned, 0).size
   claim has_dropped_late(result, with_tags(due(planned, 0), 0), [])
+  claim every flight: Size {
+    result.bags_for(flight) == plan.arrivals.count(arrival => arrival.flight == flight)
+  }
 
   var shift = Shift {
     flights: plan.departures.map(departure => Flight.new(departure.city, departure.window)),
     arrivals: plan.arrivals.sorted_by(arrival => arrival.turn),
     delays: plan.delays,
+  }
+
+  // Sorting the arrivals loses none of them.
+  prove every flight: Size {
+    shift.bags_for(flight) == plan.arrivals.count(arrival => arrival.flight == flight)
   }
 
   shift.begin_turn()
@@ -98,6 +106,15 @@ pub fn Shift.play(edit self, move: Move) {
     :release(lane) => (old @hall).lanes[lane].is_empty()
     :wait => false
   }
+
+  // No bag is lost or changes its flight, and one that's loaded or missed stays so.
+  claim every bag: Bag {
+    if (old @hall).holds(bag) { @hall.holds(bag) }
+  }
+
+  claim every flight: Size { @bags_for(flight) == (old self).bags_for(flight) }
+  claim (old @hall.loaded).is_prefix_of(@hall.loaded)
+  claim (old @hall.missed).is_prefix_of(@hall.missed)
 
   // Only the move changes a lane, until they're all emptied at the end of the shift.
   claim if succeeds and not @is_over() {
@@ -205,6 +222,11 @@ fn Shift.advance_clock(edit self) {
 }
 
 fn Shift.begin_turn(edit self) {
+  claim every bag: Bag {
+    if (old @hall).holds(bag) { @hall.holds(bag) }
+  }
+
+  claim every flight: Size { @bags_for(flight) == (old self).bags_for(flight) }
   claim only_gained_notices(old @flights, @flights, @delays, @now)
   claim @hall.loaded == old @hall.loaded
   claim @is_over() or (@hall.lanes == old @hall.lanes and @hall.circling == old @hall.circling)
@@ -236,6 +258,11 @@ fn Shift.announce_delays(edit self) {
 }
 
 fn Shift.check_in_arrivals(edit self) {
+  claim every bag: Bag {
+    if (old @hall).holds(bag) { @hall.holds(bag) }
+  }
+
+  claim every flight: Size { @bags_for(flight) == (old self).bags_for(flight) }
   claim @arrivals == (old @arrivals).filter(arrival => arrival.turn > @now)
   claim @hall.checked_in == old @hall.checked_in + due(old @arrivals, @now).size
   claim @hall.waiting
@@ -245,6 +272,11 @@ fn Shift.check_in_arrivals(edit self) {
   while @arrivals.first() is some(arrival) and arrival.turn <= @now {
     spec done = @hall.checked_in - old @hall.checked_in
 
+    invariant every bag: Bag {
+      if (old @hall).holds(bag) { @hall.holds(bag) }
+    }
+
+    invariant every flight: Size { @bags_for(flight) == (old self).bags_for(flight) }
     invariant 0 <= done <= planned.size and @arrivals == planned[done..]
     invariant every at in 0..done { planned[at].turn <= @now }
     invariant @hall.waiting == old @hall.waiting + with_tags(planned[..done], old @hall.checked_in)

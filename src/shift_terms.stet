@@ -1,6 +1,11 @@
 // The terms that a shift's claims are written in. None of this runs in the game.
 part of shift
 
+// How many bags a flight has, including those that are still to check in.
+pub spec fn Shift.bags_for(self, flight: Int) -> Int {
+  @hall.bags_for(flight) + @arrivals.count(arrival => arrival.flight == flight)
+}
+
 spec fn lane_after(hall: Hall, move: Move, lane: Lane) -> [Bag] {
   match move {
     :park(chosen) if chosen == lane and hall.waiting.size > 0 =>
