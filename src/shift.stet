@@ -66,6 +66,12 @@ pub fn Shift.new(plan: Plan) -> Shift {
     result.bags_for(flight) == plan.arrivals.count(arrival => arrival.flight == flight)
   }
 
+  claim every deadline: Int {
+    if plan.ends_by(deadline) { result.ends_by(deadline) }
+  }
+
+  claim result.is_over() or result.has_hope()
+
   var shift = Shift {
     flights: plan.departures.map(departure => Flight.new(departure.city, departure.window)),
     arrivals: plan.arrivals.sorted_by(arrival => arrival.turn),
@@ -78,6 +84,13 @@ pub fn Shift.new(plan: Plan) -> Shift {
   }
 
   shift.begin_turn()
+  prove every at, departure in plan.departures {
+    latest_closing(shift.flights[at], at, plan.delays, 0)
+      <= departure.window.closes + delay_after(plan.delays, at, -1)
+  } by {
+    announcing_uses_up_delays(plan.delays, at, -1)
+  }
+
   shift
 }
 
@@ -182,6 +195,14 @@ pub fn Shift.play(edit self, move: Move) {
     @flights[at].notice == was.notice or has_planned_notice_if_any(@flights[at], at, @delays, @now)
   }
 
+  // The shift goes on only while a bag might still be loaded, and no move puts off its end.
+  claim if succeeds { @is_over() or @has_hope() }
+  claim every deadline: Int {
+    if (old self).ends_by(deadline) { @ends_by(deadline) }
+  }
+
+  claim terminates
+
   match move {
     :park(lane) => @hall.park(lane)
     :release(lane) => @hall.release(lane)
@@ -191,6 +212,13 @@ pub fn Shift.play(edit self, move: Move) {
   @run_sorter()
   @advance_clock()
   @begin_turn()
+
+  // Announcing a delay doesn't change the latest that its flight could close.
+  prove every at, was in old @flights {
+    latest_closing(@flights[at], at, @delays, @now) <= latest_closing(was, at, @delays, old @now)
+  } by {
+    announcing_uses_up_delays(@delays, at, old @now)
+  }
 }
 
 fn Shift.run_sorter(edit self) {
@@ -222,6 +250,7 @@ fn Shift.advance_clock(edit self) {
 }
 
 fn Shift.begin_turn(edit self) {
+  claim @is_over() or @has_hope()
   claim every bag: Bag {
     if (old @hall).holds(bag) { @hall.holds(bag) }
   }

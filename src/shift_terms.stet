@@ -90,3 +90,51 @@ spec fn only_gained_notices(before: [Flight], after: [Flight], delays: [Delay], 
           and has_planned_notice_if_any(flight, at, delays, now)))
   }
 }
+
+// Whether a bag is due on a later turn, or one is in hand whose flight hasn't closed.
+pub spec fn Shift.has_hope(self) -> Bool {
+  (any arrival in @arrivals { arrival.turn > @now }) or any bag in @hall.in_hand() {
+    bag.flight < @flights.size and @now < @flights[bag.flight].window.closes
+  }
+}
+
+// Whether every bag is due by this turn, and every flight has closed even after all its delays.
+pub spec fn Plan.ends_by(self, deadline: Int) -> Bool {
+  (every arrival in @arrivals { arrival.turn <= deadline }) and every at, departure in @departures {
+    departure.window.closes + delay_after(@delays, at, -1) <= deadline
+  }
+}
+
+// The same, for a shift that's under way.
+pub spec fn Shift.ends_by(self, deadline: Int) -> Bool {
+  (every arrival in @arrivals { arrival.turn <= deadline })
+    and every at, flight in @flights { latest_closing(flight, at, @delays, @now) <= deadline }
+}
+
+spec fn latest_closing(flight: Flight, at: Int, delays: [Delay], now: Int) -> Int {
+  flight.expected().closes + delay_after(delays, at, now)
+}
+
+// The total of a flight's delays that are announced after this turn.
+spec fn delay_after(delays: [Delay], flight: Int, turn: Int) -> Int {
+  claim result >= 0
+
+  delays.sum(delay => if delay.flight == flight and delay.announced > turn {
+    delay.turns
+  } else {
+    0
+  })
+}
+
+proof fn announcing_uses_up_delays(delays: [Delay], flight: Int, turn: Int) {
+  claim delay_after(delays, flight, turn + 1) <= delay_after(delays, flight, turn)
+  claim every delay in delays {
+    if delay.flight == flight and delay.announced == turn + 1 {
+      delay_after(delays, flight, turn + 1) + delay.turns <= delay_after(delays, flight, turn)
+    }
+  }
+}
+
+pub proof fn hope_runs_out(shift: Shift, deadline: Int) {
+  claim if shift.has_hope() and shift.ends_by(deadline) { shift.now < deadline }
+}
