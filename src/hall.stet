@@ -122,7 +122,8 @@ pub fn Hall.is_clear(self) -> Bool {
 
 // Gives up on every bag that's still in hand.
 pub fn Hall.clear_out(edit self) {
-  claim @is_clear() and (old @missed).is_prefix_of(@missed)
+  claim @is_clear()
+  claim every bag in old @circling { @missed.has(bag) }
 
   @missed.append(replace(edit @circling, []))
   for lane in 0..lane_count { @missed.append(replace(edit @lanes[lane], [])) }

@@ -139,8 +139,17 @@ pub fn Shift.play(edit self, move: Move) {
     @hall.circling == behind_first(loop_after(old @hall, move))
   }
 
+  claim if succeeds and @is_over() {
+    every bag in behind_first(loop_after(old @hall, move)) { @hall.missed.has(bag) }
+  }
+
   claim if succeeds {
     @hall.loaded == old @hall.loaded + boarding(loop_after(old @hall, move), old @flights, old @now)
+  }
+
+  // What the screen reports of the sorter is what it did on this turn.
+  claim if succeeds {
+    is_report_of(@last_sorted, loop_after(old @hall, move), old @flights, old @now)
   }
 
   // Each bag checks in on the turn that it's due.
@@ -222,6 +231,7 @@ pub fn Shift.play(edit self, move: Move) {
 }
 
 fn Shift.run_sorter(edit self) {
+  claim is_report_of(@last_sorted, old @hall.circling, @flights, @now)
   claim @hall.circling == behind_first(old @hall.circling)
   claim @hall.loaded == old @hall.loaded + boarding(old @hall.circling, @flights, @now)
   claim @hall.waiting == old @hall.waiting + first_if(:early, old @hall.circling, @flights, @now)
@@ -258,6 +268,10 @@ fn Shift.begin_turn(edit self) {
   claim every flight: Size { @bags_for(flight) == (old self).bags_for(flight) }
   claim only_gained_notices(old @flights, @flights, @delays, @now)
   claim @hall.loaded == old @hall.loaded
+  claim if @is_over() {
+    every bag in old @hall.circling { @hall.missed.has(bag) }
+  }
+
   claim @is_over() or (@hall.lanes == old @hall.lanes and @hall.circling == old @hall.circling)
   claim @arrivals == (old @arrivals).filter(arrival => arrival.turn > @now)
   claim @hall.checked_in == old @hall.checked_in + due(old @arrivals, @now).size

@@ -15,7 +15,7 @@ spec fn lane_after(hall: Hall, move: Move, lane: Lane) -> [Bag] {
   }
 }
 
-spec fn loop_after(hall: Hall, move: Move) -> [Bag] {
+pub spec fn loop_after(hall: Hall, move: Move) -> [Bag] {
   if move is :release(lane) { hall.circling + hall.lanes[lane] } else { hall.circling }
 }
 
@@ -57,6 +57,17 @@ spec fn first_if(status: Status, circling: [Bag], flights: [Flight], now: Turn) 
   bag = circling.first() else return []
   flight = flights.get(bag.flight) else return []
   if flight.window.status(now) == status { [bag] } else { [] }
+}
+
+spec fn is_report_of(report: Sorted?, circling: [Bag], flights: [Flight], now: Turn) -> Bool {
+  sorted = report else return circling.size == 0
+  status: Status = match sorted.fate {
+    :sent_back => :early
+    :loaded => :open
+    :missed => :closed
+  }
+
+  first_if(status, circling, flights, now) == [sorted.bag]
 }
 
 spec fn behind_first(bags: [Bag]) -> [Bag] {

@@ -1,6 +1,8 @@
 // Rules about many turns, proved for any moves. A claim can't play a turn, so each rule is on a
 // function that does. The game never calls these.
-import ./shift { Move, Plan, Shift, hope_runs_out }
+import ./forecast
+import ./hall { Bag, Fate, Hall, Lane }
+import ./shift { Move, Plan, Shift, hope_runs_out, loop_after }
 
 pub fn played(plan: Plan, moves: [Move]) -> Shift {
   // The shift ends, at the latest, once every bag is due and every flight has closed.
@@ -31,4 +33,81 @@ pub fn played(plan: Plan, moves: [Move]) -> Shift {
 
   proof hope_runs_out(shift, shift.now)
   shift
+}
+
+// How a forecast has turned out so far. It's `delayed` if its bag's own flight has had a new delay
+// announced, which is the one excuse that it has.
+pub type Outcome = circling(ahead: Size) | delayed | right | wrong
+
+// A circling bag goes where its mark says, whatever moves are made meanwhile.
+pub fn follow_circling(shift: Shift, at: Size, moves: [Move]) -> Outcome {
+  require at < shift.hall.circling.size
+  claim result is not :wrong
+
+  follow(shift, shift.hall.circling[at], forecast.of_loop(shift)[at], at, moves)
+}
+
+// So does a stored bag, if its lane is released now.
+pub fn follow_stored(take shift: Shift, lane: Lane, at: Size, moves: [Move]) -> Outcome {
+  require at < shift.hall.lanes[lane].size
+  claim succeeds and result is not :wrong
+
+  bag = shift.hall.lanes[lane][at]
+  mark = forecast.of_lane(shift, lane)[at]
+  outcome = follow_turn(edit shift, bag, mark, shift.hall.circling.size + at, :release(lane))
+  if outcome is :circling(ahead) { follow(shift, bag, mark, ahead, moves) } else { outcome }
+}
+
+fn follow(take shift: Shift, bag: Bag, mark: Fate, at: Size, moves: [Move]) -> Outcome {
+  proved require is_on_course(shift, shift.hall.circling, at, bag, mark)
+  claim result is not :wrong
+
+  var ahead: Size = at
+  for move in moves {
+    invariant is_on_course(shift, shift.hall.circling, ahead, bag, mark)
+
+    outcome = follow_turn(edit shift, bag, mark, ahead, move) catch _ { continue }
+    :circling(still_ahead) = outcome else return outcome
+    ahead = still_ahead
+  }
+
+  :circling(ahead)
+}
+
+// `ahead` counts the bags that are in front of this one on the loop, once the move is made.
+fn follow_turn(edit shift: Shift, bag: Bag, mark: Fate, ahead: Size, move: Move) -> Outcome {
+  proved require is_on_course(shift, loop_after(shift.hall, move), ahead, bag, mark)
+  claim if fails { shift == old shift } else { result is not :wrong }
+  claim if move is :release(lane) { fails == (old shift).hall.lanes[lane].is_empty() }
+  claim if succeeds and result is :circling(at) {
+    is_on_course(shift, shift.hall.circling, at, bag, mark)
+  }
+
+  known = shift.flights[bag.flight].notice
+  shift.play(move)
+  if ahead == 0 or shift.is_over() {
+    return if place_of(mark, shift.hall).has(bag) { :right } else { :wrong }
+  }
+
+  notice = shift.flights[bag.flight].notice
+  if notice is not none and notice != known { :delayed } else { :circling(ahead - 1) }
+}
+
+fn place_of(fate: Fate, hall: Hall) -> [Bag] {
+  match fate {
+    :loaded => hall.loaded
+    :sent_back => hall.waiting
+    :missed => hall.missed
+  }
+}
+
+spec fn is_on_course(shift: Shift, circling: [Bag], at: Size, bag: Bag, mark: Fate) -> Bool {
+  flight = shift.flights.get(bag.flight) else return false
+  window = flight.expected()
+  turn = shift.now + at
+  at < circling.size and circling[at] == bag and match mark {
+    :sent_back => turn < window.opens
+    :loaded => window.opens <= turn < window.closes
+    :missed => window.closes <= turn
+  }
 }
