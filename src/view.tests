@@ -1,4 +1,6 @@
 // A Session runs the view with no terminal.
+import random
+import ./hall { Bag }
 import ./helpers { shift_of }
 import ./rival
 import ./shift { Delay, Shift }
@@ -60,6 +62,87 @@ test "a lane shows its first bag by the way out, and what releasing it now would
   var app = app_with(shift_of([(0, 2), (3, 9), (20, 28)], [(0, 0), (0, 1), (0, 2), (0, 1)]))
   expect line_with(type_keys(edit app, "222"), "2►").trim()
     == "│         ├─2►   ·     ·     ·    CUR↺  BON✓  ATH✗ ►s─┤  1 load 1 back 1 miss"
+}
+
+// The bags that are drawn on a line with a mark, from left to right, such as "ATH✓".
+fn marked_bags(line: Str) -> List<Text> {
+  chars = line.char_list()
+  var found = List<Text>()
+  for at, char in chars {
+    if char is '✓' | '↺' | '✗' {
+      found.push("{chars[at - 3]}{chars[at - 2]}{chars[at - 1]}{char}")
+    }
+  }
+
+  found
+}
+
+// What the screen showed for a bag, and the turn by which that should have happened.
+data Promise { bag: Bag, label: Text, due: Int }
+
+// Reads the marks on the loop, and those in the lane that this key releases.
+fn promises_on(screen: Str, shift: Shift, key: Char) -> List<Promise> {
+  var promises = List<Promise>()
+  circling = shift.hall.circling
+  on_loop = marked_bags(line_with(screen, "Sorter"))
+  expect on_loop.size == if circling.size > 7 { 6 } else { circling.size }
+  for at, label in on_loop {
+    promises.push(Promise { bag: circling[at], label, due: shift.now + at + 1 })
+  }
+
+  lane = ['a', 's', 'd', 'f'].find(key) else return promises
+  in_lane = marked_bags(line_with(screen, "►{key}─")).reversed()
+  expect in_lane.size == shift.hall.lanes[lane].size
+  for at, bag in shift.hall.lanes[lane] {
+    promises.push(Promise { bag, label: in_lane[at], due: shift.now + circling.size + at + 1 })
+  }
+
+  promises
+}
+
+fn expect_kept(promise: Promise, shift: Shift, screen: Str) {
+  city = shift.flights[promise.bag.flight].city
+  (place, story) = match promise.label.trim_prefix(city.code) {
+    "✓" => (shift.hall.loaded, "✓ Loaded for {city.title}.")
+    "↺" => (shift.hall.waiting, "↺ Too early for {city.title},")
+    "✗" => (shift.hall.missed, "✗ Too late for {city.title}.")
+    else => panic("a bag for {city.code} was drawn as {promise.label}")
+  }
+
+  expect place.has(promise.bag)
+  expect shift.is_over() or screen.contains(story)
+}
+
+test "every mark on the screen comes true, unless its own flight is delayed first" (seed: u64) {
+  var rng = random.new(seed)
+  flights = List.filled_by(4, _ => {
+    opens = Size(rng.below(30))
+    (opens, Size(opens + rng.between(1, 10)))
+  })
+
+  bags = List.filled_by(24, _ => (Size(rng.below(12)), Size(rng.below(4))))
+  delays = List.filled_by(4, _ => {
+    Delay { announced: rng.below(30), flight: rng.below(4), turns: rng.between(1, 6) }
+  })
+
+  // In some shifts releases are rare, so that lanes fill up and the loop gets long.
+  keys = ("1234".repeat(rng.between(1, 6)) + "asdf ").char_list()
+  var app = app_with(shift_of(flights, bags, delays))
+  var screen = type_keys(edit app, ""), promises = List<Promise>()
+  while app.page is :playing {
+    key = keys[rng.below(keys.size)]
+    promises.append(promises_on(screen, app.shift, key))
+    known = app.shift.flights.map(flight => flight.notice)
+    screen = type_keys(edit app, "{key}")
+    for promise in replace(edit promises, []) {
+      notice = app.shift.flights[promise.bag.flight].notice
+      if promise.due == app.shift.now or app.shift.is_over() {
+        expect_kept(promise, app.shift, screen)
+      } else if notice is none or notice == known[promise.bag.flight] {
+        promises.push(promise)
+      }
+    }
+  }
 }
 
 test "a refused move says why until the next move, and takes no turn" {
