@@ -42,6 +42,14 @@ test "a delay is on the board for three turns before it reshuffles the flights" 
   expect lines[2].contains("Bonaire") and lines[3].contains("Athens    06:10-06:25")
 }
 
+test "a May holiday starts with a full board, which the hall doesn't cover" (seed: u64) {
+  var app = App.new(seed)
+  screen = type_keys(edit app, "3")
+  lines = screen.lines()
+  for at, flight in app.shift.flights[..10] { expect lines[2 + at].contains(flight.city.title) }
+  expect lines[12].trim() == "and 2 later flights" and lines[14].contains("Coming")
+}
+
 test "a terminal that's too small says so, and no move is made blind" {
   var app = app_with(shift_of([(2, 5)], [(0, 0)]))
   expect type_keys(edit app, "  ", each((79, 24), (80, 23))).contains("needs 80 columns")
