@@ -14,6 +14,12 @@ test "each flight has a city of its own, and bags that are all early" (level: Le
   }
 }
 
+test "every flight is open for nine turns" (level: Level, seed: Seed) {
+  for departure in plan(level, seed).departures {
+    expect departure.window.closes - departure.window.opens == 9
+  }
+}
+
 test "every delay happens, and an idle shift ends with every bag missed" (
   level: Level,
   seed: Seed,

@@ -161,6 +161,20 @@ test "a refused move says why until the next move, and takes no turn" {
   expect type_keys(edit app, "2").contains("No bag is waiting") and app.shift.now == 7
 }
 
+test "the preview and the belt are drawn in order, and a bag moves between them when it says" {
+  flights = List.filled(3, (Size(20), Size(28)))
+  var app =
+    app_with(shift_of(flights, [(0, 2), (0, 0), (1, 1), (1, 0), (2, 2), (4, 1), (12, 0), (15, 2)]))
+  before = type_keys(edit app, "")
+  expect line_with(before, "Coming").trim()
+    == "Coming    BON in 1    ATH in 1    CUR in 2    BON in 4    ATH in 12"
+  expect line_with(before, "Waiting").contains("╭─ CUR ─ ATH ───")
+  later = type_keys(edit app, " ")
+  expect line_with(later, "Coming").trim()
+    == "Coming    CUR in 1    BON in 3    ATH in 11   CUR in 14"
+  expect line_with(later, "Waiting").contains("╭─ CUR ─ ATH ─ BON ─ ATH ───")
+}
+
 test "bags that don't fit on the belt or the loop are counted" {
   var app = app_with(shift_of([(50, 58)], List.filled(30, (Size(0), Size(0)))))
   expect line_with(type_keys(edit app, ""), "Waiting").ends_with(" +20")
@@ -209,6 +223,30 @@ test "help and a q by mistake leave the shift as it was" {
   expect type_keys(edit app, "?q1 aq").contains("Abandon this shift?")
   _ = type_keys(edit app, each("n", "\x1b"))
   expect app == before
+}
+
+fn quits(edit app: App, keys: Str, size: (Int, Int) = (80, 24)) -> Bool {
+  var session = ui.Session.new(size)
+  session.send_keys(keys)
+  _ = session.render((edit provider) => with ui.View = edit provider { show(edit app) })
+  session.has_quit()
+}
+
+test "q quits at once on a terminal that's too small" {
+  var app = app_with(shift_of([(2, 5)], [(0, 0)]))
+  before = copy app
+  expect not quits(edit app, "1a ?ym", (79, 24)) and app == before
+  expect quits(edit app, "q", (79, 24))
+}
+
+test "from the results, m offers the next seed, and q quits" {
+  var app = app_with(shift_of([(0, 9)], [(0, 0)]))
+  expect type_keys(edit app, "1a").contains("Shift 1 is over.")
+  if each(true, false) {
+    expect type_keys(edit app, "m").contains("Shift 2") and app.page is :menu
+  }
+
+  expect quits(edit app, "q")
 }
 
 test "no keys break the game, and the score always adds up" (seed: u64, choices: List<u8>) {
