@@ -64,6 +64,7 @@ fn follow(take shift: Shift, bag: Bag, mark: Fate, at: Size, moves: [Move]) -> O
 
   var ahead: Size = at
   for move in moves {
+    // The bag moves up one place each turn, so the turn that it reaches the sorter stays the same.
     invariant is_on_course(shift, shift.hall.circling, ahead, bag, mark)
 
     outcome = follow_turn(edit shift, bag, mark, ahead, move) catch _ { continue }
