@@ -114,7 +114,15 @@ pub fn Hall.remove_late(edit self, is_closed: [Bool]) {
 }
 
 // The bags that are neither loaded nor missed yet.
-pub fn Hall.in_hand(self) -> List<Bag> { @circling + @lanes.flat_map(bags => bags) + @waiting }
+pub fn Hall.in_hand(self) -> List<Bag> {
+  claim result.size == @circling.size + @lanes.sum(bags => bags.size) + @waiting.size
+  claim every bag: Bag {
+    result.has(bag)
+      == (@circling.has(bag) or @lanes.any(bags => bags.has(bag)) or @waiting.has(bag))
+  }
+
+  @circling + @lanes.flat_map(bags => bags) + @waiting
+}
 
 pub fn Hall.is_clear(self) -> Bool {
   @waiting.is_empty() and @circling.is_empty() and @lanes.all(bags => bags.is_empty())
@@ -123,6 +131,7 @@ pub fn Hall.is_clear(self) -> Bool {
 // Gives up on every bag that's still in hand.
 pub fn Hall.clear_out(edit self) {
   claim @is_clear()
+  claim every bag in @missed { (old @missed).has(bag) or (old self).in_hand().has(bag) }
   claim every bag in old @circling { @missed.has(bag) }
 
   @missed.append(replace(edit @circling, []))

@@ -42,6 +42,7 @@ pub type Shift {
   claim every flight in @flights {
     if flight.notice is some(notice) { @now < notice.takes_effect }
   }
+  // The arrivals are in order, so none that's due is stuck behind one that isn't.
   claim every later, arrival in @arrivals {
     every sooner in 0..later { @arrivals[sooner].turn <= arrival.turn }
   }

@@ -102,6 +102,10 @@ spec fn only_gained_notices(before: [Flight], after: [Flight], delays: [Delay], 
   }
 }
 
+pub spec fn Shift.has_delay_to_come(self, flight: Int) -> Bool {
+  any delay in @delays { delay.flight == flight and delay.announced > @now }
+}
+
 // Whether a bag is due on a later turn, or one is in hand whose flight hasn't closed.
 pub spec fn Shift.has_hope(self) -> Bool {
   (any arrival in @arrivals { arrival.turn > @now }) or any bag in @hall.in_hand() {

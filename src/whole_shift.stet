@@ -39,10 +39,20 @@ pub fn played(plan: Plan, moves: [Move]) -> Shift {
 // announced, which is the one excuse that it has.
 pub type Outcome = circling(ahead: Size) | delayed | right | wrong
 
+// Only the waits are sure to move a bag up from `at`, since any other move might be refused.
+spec fn is_honest(outcome: Outcome, start: Shift, bag: Bag, at: Int, moves: [Move]) -> Bool {
+  match outcome {
+    :circling(ahead) => ahead <= at - moves.count(move => move is :wait)
+    :delayed => start.has_delay_to_come(bag.flight)
+    :right => true
+    :wrong => false
+  }
+}
+
 // A circling bag goes where its mark says, whatever moves are made meanwhile.
 pub fn follow_circling(shift: Shift, at: Size, moves: [Move]) -> Outcome {
   require at < shift.hall.circling.size
-  claim result is not :wrong
+  claim is_honest(result, shift, shift.hall.circling[at], at, moves)
 
   follow(shift, shift.hall.circling[at], forecast.of_loop(shift)[at], at, moves)
 }
@@ -50,7 +60,14 @@ pub fn follow_circling(shift: Shift, at: Size, moves: [Move]) -> Outcome {
 // So does a stored bag, if its lane is released now.
 pub fn follow_stored(take shift: Shift, lane: Lane, at: Size, moves: [Move]) -> Outcome {
   require at < shift.hall.lanes[lane].size
-  claim succeeds and result is not :wrong
+  claim succeeds
+    and is_honest(
+      result,
+      shift,
+      shift.hall.lanes[lane][at],
+      shift.hall.circling.size + at - 1,
+      moves,
+    )
 
   bag = shift.hall.lanes[lane][at]
   mark = forecast.of_lane(shift, lane)[at]
@@ -60,12 +77,14 @@ pub fn follow_stored(take shift: Shift, lane: Lane, at: Size, moves: [Move]) -> 
 
 fn follow(take shift: Shift, bag: Bag, mark: Fate, at: Size, moves: [Move]) -> Outcome {
   proved require is_on_course(shift, shift.hall.circling, at, bag, mark)
-  claim result is not :wrong
+  claim is_honest(result, shift, bag, at, moves)
 
   var ahead: Size = at
-  for move in moves {
+  for done, move in moves {
     // The bag moves up one place each turn, so the turn that it reaches the sorter stays the same.
     invariant is_on_course(shift, shift.hall.circling, ahead, bag, mark)
+    invariant ahead <= at - moves[..done].count(each => each is :wait)
+    invariant if shift.has_delay_to_come(bag.flight) { (old shift).has_delay_to_come(bag.flight) }
 
     outcome = follow_turn(edit shift, bag, mark, ahead, move) catch _ { continue }
     :circling(still_ahead) = outcome else return outcome
@@ -79,6 +98,12 @@ fn follow(take shift: Shift, bag: Bag, mark: Fate, at: Size, moves: [Move]) -> O
 fn follow_turn(edit shift: Shift, bag: Bag, mark: Fate, ahead: Size, move: Move) -> Outcome {
   proved require is_on_course(shift, loop_after(shift.hall, move), ahead, bag, mark)
   claim if fails { shift == old shift } else { result is not :wrong }
+  claim if (succeeds and result is :delayed) or shift.has_delay_to_come(bag.flight) {
+    (old shift).has_delay_to_come(bag.flight)
+  }
+
+  claim if succeeds and result is :circling(at) { at == ahead - 1 }
+  claim if move is :wait { succeeds }
   claim if move is :release(lane) { fails == (old shift).hall.lanes[lane].is_empty() }
   claim if succeeds and result is :circling(at) {
     is_on_course(shift, shift.hall.circling, at, bag, mark)
