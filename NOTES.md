@@ -8,10 +8,11 @@
 ## Rules that must always hold
 1. No bag vanishes or doubles. Each is in exactly one place: waiting, stored, circling, loaded or missed.
 2. A lane only empties whole, and its bags leave in the order they entered it.
-3. I'm told of a flight change before it takes effect, and it never makes a flight close earlier.
+3. I'm told of a flight change before it takes effect, and it never makes a flight close earlier, or an open flight early again.
 4. A bag that reaches the sorter is loaded if its flight is open, and never otherwise. No bag is missed while its flight could still take it.
 5. A move that's refused costs me nothing, and I always have a move until the shift ends.
-6. What the screen says will become of a bag does, unless a new delay is announced first.
+6. What the screen says will become of a bag does, unless a new delay to its flight is announced first.
+7. Every shift ends, whatever I do, with each planned bag loaded or missed.
 
 ## Other rules
 - A turn is five minutes on the clock, which starts at 05:00. A flight is open for nine turns, unless a delay holds it open.
