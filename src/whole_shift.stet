@@ -83,6 +83,8 @@ fn follow(take shift: Shift, bag: Bag, mark: Fate, at: Size, moves: [Move]) -> O
   for done, move in moves {
     // The bag moves up one place each turn, so the turn that it reaches the sorter stays the same.
     invariant is_on_course(shift, shift.hall.circling, ahead, bag, mark)
+
+    // No wait is refused, so enough of them always bring the bag to the sorter.
     invariant ahead <= at - moves[..done].count(each => each is :wait)
     invariant if shift.has_delay_to_come(bag.flight) { (old shift).has_delay_to_come(bag.flight) }
 
