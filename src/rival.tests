@@ -1,6 +1,10 @@
+import extra/term_ui as ui
+import ./app { App }
+import ./flight { Window }
 import ./helpers { shift_of }
 import ./shift { Delay }
 import ./timetable { Level }
+import ./view
 
 test "she keeps flights apart, and waits for one to open" {
   var shift = shift_of([(6, 9), (20, 23)], [(0, 0), (0, 1), (0, 0)])
@@ -24,6 +28,32 @@ test "she can't see a delay that hasn't been announced, or a bag beyond the prev
     plain.play(move)
     surprising.play(move)
   }
+}
+
+fn screen_of(shift: Shift) -> Text {
+  var app = App { level: :holiday, seed: 0, shift }, session = ui.Session.new((80, 24))
+  session.render((edit provider) => with ui.View = edit provider { view.show(edit app) }).text()
+}
+
+// She works both shifts for as long as a player couldn't tell them apart, and has to make the same
+// moves in each. Returns how many turns that was.
+fn expect_same_moves(take one: Shift, take other: Shift) -> Int {
+  while not one.is_over() and screen_of(one) == screen_of(other) {
+    move = choose(one)
+    expect choose(other) == move
+    one.play(move)
+    other.play(move)
+  }
+
+  one.now
+}
+
+test "she can't see the times of a flight that isn't on the board yet" {
+  plan = timetable.plan(:holiday, 18267)
+  var departures = copy plan.departures
+  departures[11].window = Window { opens: 88, closes: 97 }
+  expect departures != plan.departures
+  expect expect_same_moves(Shift.new(plan), Shift.new(Plan { ..plan, departures })) > 40
 }
 
 test "she loads most bags at every level, and fewer of them as the levels get harder" {
