@@ -1,3 +1,4 @@
+import random
 import extra/term_ui as ui
 import ./app { App }
 import ./flight { Window }
@@ -54,6 +55,24 @@ test "she can't see the times of a flight that isn't on the board yet" {
   departures[11].window = Window { opens: 88, closes: 97 }
   expect departures != plan.departures
   expect expect_same_moves(Shift.new(plan), Shift.new(Plan { ..plan, departures })) > 40
+}
+
+test "no flight, bag or delay changes her move before it's on the screen" (seed: u64) {
+  var rng = random.new(seed)
+
+  // There are more flights than the board lists, and two bags check in on every turn.
+  var flights = List.filled_by(13, at => (Size(3 * at + rng.below(4)), Size(3 * at + 9)))
+  var bags = List.filled_by(30, at => (Size(at / 2), Size(rng.below(13))))
+  var delays: List<Delay> = [Delay { announced: rng.below(12), flight: rng.below(13), turns: 8 }]
+  one = shift_of(flights, bags, delays)
+
+  match each("flight", "bag", "delay") {
+    "flight" => flights[rng.between(10, 12)] = (50, 59)
+    "bag" => bags[rng.between(7, 29)].1 = rng.below(13)
+    else => delays.push(Delay { announced: rng.between(1, 15), flight: rng.below(8), turns: 9 })
+  }
+
+  _ = expect_same_moves(one, shift_of(flights, bags, delays))
 }
 
 test "she loads most bags at every level, and fewer of them as the levels get harder" {
