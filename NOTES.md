@@ -13,6 +13,7 @@
 5. A move that's refused costs me nothing, and I always have a move until the shift ends.
 6. What the screen says will become of a bag does, unless a new delay to its flight is announced first.
 7. Every shift ends, whatever I do, with each planned bag loaded or missed.
+8. Marijke learns of no coming bag, flight time or delay before the screen shows it to me.
 
 ## Other rules
 - A turn is five minutes on the clock, which starts at 05:00. A flight is open for nine turns, unless a delay holds it open.

@@ -2,9 +2,7 @@
 import extra/tui { Frame, Style }
 import ./flight { Flight, Turn }
 import ./look
-import ./shift { Shift }
-
-const max_flights = 10
+import ./shift { Shift, board_size }
 
 const city_column = 7
 const times_column = 17
@@ -20,16 +18,16 @@ pub fn draw(edit frame: Frame, top: Int, shift: Shift) {
   frame.put(bags_column, top, "Bags", look.faint)
   frame.put(timeline_column, top, "now       +10       +20 turns", look.faint)
 
-  listed = flights_to_come(shift)
-  for row, at in listed.first_items(max_flights) {
+  listed = shift.flights_to_come()
+  for row, at in listed.first_items(board_size) {
     draw_flight(edit frame, top + 1 + row, shift, at)
   }
 
-  news_row = top + 1 + max_flights
+  news_row = top + 1 + board_size
   if delay_news(shift) is some(news) {
     frame.put(1, news_row, news, look.warning)
-  } else if listed.size > max_flights {
-    later = listed.size - max_flights
+  } else if listed.size > board_size {
+    later = listed.size - board_size
     frame.put(
       city_column,
       news_row,
@@ -37,14 +35,6 @@ pub fn draw(edit frame: Frame, top: Int, shift: Shift) {
       look.faint,
     )
   }
-}
-
-// The positions of the flights that haven't closed, with the first to close first.
-fn flights_to_come(shift: Shift) -> List<Int> {
-  List
-    .filled_by(shift.flights.size, at => Int(at))
-    .filter(at => shift.flights[at].window.status(shift.now) is not :closed)
-    .sorted_by(at => shift.flights[at].window.closes)
 }
 
 fn draw_flight(edit frame: Frame, row: Int, shift: Shift, at: Size) {

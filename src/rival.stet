@@ -11,7 +11,8 @@ pub fn score(plan: Plan) -> Size {
   shift.hall.loaded.size
 }
 
-// She thinks each move through to the end, knowing only what a player would.
+// She thinks each move through to the end, seeing no further ahead than a player. She does know the
+// order of every bag in the hall, even where the screen only has room to count them.
 pub fn choose(shift: Shift) -> Move {
   known = shift.as_known()
   var best = habit(known)

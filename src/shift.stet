@@ -4,8 +4,9 @@ part shift_terms
 import ./flight { City, Flight, Notice, Status, Turn, Window }
 import ./hall { Bag, Fate, Hall, Lane, lane_capacity, lane_count }
 
-// How many of the coming bags the player can see.
+// How many of the coming bags and flights the player can see.
 pub const preview_size = 5
+pub const board_size = 10
 
 pub data Departure { city: City, window: Window }
 
@@ -29,7 +30,7 @@ pub type Shift {
   pub readonly hall: Hall = Hall.new(),
   // What the sorter did on the last turn.
   pub readonly last_sorted: Sorted? = none,
-  // The future is private, so that neither the screen nor a computer player can look ahead.
+  // The future is private, but playing a copy would reveal it, so look ahead only on `as_known`.
   // The arrivals are those still to come, soonest first.
   arrivals: List<Arrival>,
   delays: List<Delay>,
@@ -103,8 +104,26 @@ pub table fate_at(status: Status) -> Fate {
 
 pub fn Shift.preview(self) -> [Arrival] { @arrivals.first_items(preview_size) }
 
-// This shift as the player knows it, with only the bags in the preview to come, and no more delays.
-pub fn Shift.as_known(self) -> Shift { Shift { ..self, arrivals: @preview(), delays: [] } }
+// The positions of the flights that haven't closed, with the first to close first.
+pub fn Shift.flights_to_come(self) -> List<Int> {
+  List
+    .filled_by(@flights.size, at => Int(at))
+    .filter(at => @flights[at].window.status(@now) is not :closed)
+    .sorted_by(at => @flights[at].window.closes)
+}
+
+// This shift with only as much of its future as the player can see: the bags in the preview, no
+// more delays, and a guess that flights beyond the board leave with the last one on it.
+pub fn Shift.as_known(self) -> Shift {
+  to_come = @flights_to_come()
+  var flights = @flights
+  for row in board_size..to_come.size {
+    at = to_come[row]
+    flights[at] = Flight.new(@flights[at].city, @flights[to_come[board_size - 1]].window)
+  }
+
+  Shift { ..self, flights, arrivals: @preview(), delays: [] }
+}
 
 // How many bags are still to be loaded or missed, including those that haven't checked in.
 pub fn Shift.bags_to_go(self) -> Size { @arrivals.size + @hall.in_hand().size }
