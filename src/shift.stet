@@ -59,6 +59,7 @@ pub fn Shift.new(plan: Plan) -> Shift {
 
   claim result.delays == plan.delays
   claim every at, flight in result.flights { has_planned_notice_if_any(flight, at, plan.delays, 0) }
+  claim has_due_notices(result.flights, plan.delays, 0)
 
   // The bags that are due at the start check in at once, and all the others are still to come.
   claim result.arrivals == planned.filter(arrival => arrival.turn > 0)
@@ -224,6 +225,9 @@ pub fn Shift.play(edit self, move: Move) {
     @flights[at].notice == was.notice or has_planned_notice_if_any(@flights[at], at, @delays, @now)
   }
 
+  // A planned delay is announced, unless its flight has another notice or is about to close.
+  claim if succeeds { has_due_notices(@flights, @delays, @now) }
+
   // The shift goes on only while a bag might still be loaded, and no move puts off its end.
   claim if succeeds { @is_over() or @has_hope() }
   claim every deadline: Int {
@@ -287,6 +291,7 @@ fn Shift.begin_turn(edit self) {
 
   claim every flight: Size { @bags_for(flight) == (old self).bags_for(flight) }
   claim only_gained_notices(old @flights, @flights, @delays, @now)
+  claim has_due_notices(@flights, @delays, @now)
   claim @hall.loaded == old @hall.loaded
   claim if @is_over() {
     every bag in old @hall.circling { @hall.missed.has(bag) }
@@ -313,9 +318,10 @@ fn Shift.begin_turn(edit self) {
 
 fn Shift.announce_delays(edit self) {
   claim only_gained_notices(old @flights, @flights, @delays, @now)
+  claim has_due_notices(@flights, @delays, @now)
 
   for delay in @delays {
-    // A delay that comes too late to be announced properly never happens.
+    // A delay never happens if it's too late for a full warning, or its flight has a notice.
     if delay.announced == @now { _ = @flights[delay.flight].announce_delay(@now, delay.turns) }
   }
 }

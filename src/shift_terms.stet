@@ -90,6 +90,16 @@ spec fn has_planned_notice_if_any(flight: Flight, at: Int, delays: [Delay], now:
   }
 }
 
+// Whether each flight with a delay planned for this turn has a notice, unless it closes too soon
+// for three turns' warning.
+spec fn has_due_notices(flights: [Flight], delays: [Delay], now: Int) -> Bool {
+  every delay in delays {
+    if delay.announced == now and flights.get(delay.flight) is some(flight) {
+      flight.notice is not none or flight.window.closes <= now + 3
+    }
+  }
+}
+
 spec fn only_gained_notices(before: [Flight], after: [Flight], delays: [Delay], now: Int) -> Bool {
   after.size == before.size and every at, was in before {
     flight = after[at]
