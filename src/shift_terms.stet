@@ -112,8 +112,9 @@ spec fn only_gained_notices(before: [Flight], after: [Flight], delays: [Delay], 
   }
 }
 
-pub spec fn Shift.has_delay_to_come(self, flight: Int) -> Bool {
-  any delay in @delays { delay.flight == flight and delay.announced > @now }
+// Whether a new delay to this flight is planned to be announced by this turn.
+pub spec fn Shift.has_delay_by(self, flight: Int, turn: Int) -> Bool {
+  any delay in @delays { delay.flight == flight and @now < delay.announced <= turn }
 }
 
 // Whether a bag is due on a later turn, or one is in hand whose flight hasn't closed.

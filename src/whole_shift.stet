@@ -1,5 +1,6 @@
 // Rules about many turns, proved for any moves. A claim can't play a turn, so each rule is on a
-// function that does. The game never calls these.
+// function that does. The game never calls these. Their bodies are part of what's claimed: one that
+// returned `:right` without playing would be proved too.
 import ./forecast
 import ./hall { Bag, Fate, Hall, Lane }
 import ./shift { Move, Plan, Shift, hope_runs_out, loop_after }
@@ -39,11 +40,12 @@ pub fn played(plan: Plan, moves: [Move]) -> Shift {
 // announced, which is the one excuse that it has.
 pub type Outcome = circling(ahead: Size) | delayed | right | wrong
 
-// Only the waits are sure to move a bag up from `at`, since any other move might be refused.
+// `at` is the bag's place on the loop. Only the waits are sure to move it up, since any other move
+// might be refused, and a delay that's announced after it has been sorted is no excuse.
 spec fn is_honest(outcome: Outcome, start: Shift, bag: Bag, at: Int, moves: [Move]) -> Bool {
   match outcome {
     :circling(ahead) => ahead <= at - moves.count(move => move is :wait)
-    :delayed => start.has_delay_to_come(bag.flight)
+    :delayed => start.has_delay_by(bag.flight, start.now + at)
     :right => true
     :wrong => false
   }
@@ -65,8 +67,8 @@ pub fn follow_stored(take shift: Shift, lane: Lane, at: Size, moves: [Move]) -> 
       result,
       shift,
       shift.hall.lanes[lane][at],
-      shift.hall.circling.size + at - 1,
-      moves,
+      shift.hall.circling.size + at,
+      [Move.wait] + moves,  // The release is as sure to take a turn as a wait is.
     )
 
   bag = shift.hall.lanes[lane][at]
@@ -79,14 +81,18 @@ fn follow(take shift: Shift, bag: Bag, mark: Fate, at: Size, moves: [Move]) -> O
   proved require is_on_course(shift, shift.hall.circling, at, bag, mark)
   claim is_honest(result, shift, bag, at, moves)
 
+  spec sorted_on = shift.now + at
   var ahead: Size = at
   for done, move in moves {
     // The bag moves up one place each turn, so the turn that it reaches the sorter stays the same.
     invariant is_on_course(shift, shift.hall.circling, ahead, bag, mark)
+    invariant shift.now + ahead == sorted_on
 
     // No wait is refused, so enough of them always bring the bag to the sorter.
     invariant ahead <= at - moves[..done].count(each => each is :wait)
-    invariant if shift.has_delay_to_come(bag.flight) { (old shift).has_delay_to_come(bag.flight) }
+    invariant if shift.has_delay_by(bag.flight, sorted_on) {
+      (old shift).has_delay_by(bag.flight, sorted_on)
+    }
 
     outcome = follow_turn(edit shift, bag, mark, ahead, move) catch _ { continue }
     :circling(still_ahead) = outcome else return outcome
@@ -100,8 +106,11 @@ fn follow(take shift: Shift, bag: Bag, mark: Fate, at: Size, moves: [Move]) -> O
 fn follow_turn(edit shift: Shift, bag: Bag, mark: Fate, ahead: Size, move: Move) -> Outcome {
   proved require is_on_course(shift, loop_after(shift.hall, move), ahead, bag, mark)
   claim if fails { shift == old shift } else { result is not :wrong }
-  claim if (succeeds and result is :delayed) or shift.has_delay_to_come(bag.flight) {
-    (old shift).has_delay_to_come(bag.flight)
+  claim if succeeds and result is :right { place_of(mark, shift.hall).has(bag) }
+  claim if succeeds { shift.now == old shift.now + 1 }
+  claim if (succeeds and result is :delayed)
+      or shift.has_delay_by(bag.flight, old shift.now + ahead) {
+    (old shift).has_delay_by(bag.flight, old shift.now + ahead)
   }
 
   claim if succeeds and result is :circling(at) { at == ahead - 1 }
