@@ -153,6 +153,35 @@ test "every mark on the screen comes true, unless its own flight is delayed firs
   }
 }
 
+test "the score, the board and the lanes count their bags wherever those are" {
+  bags = [0, 0, 0, 0, 0, 0, 1, 1, 1, 0].map(flight => (Size(0), Size(flight)))
+  var app = app_with(shift_of([(0, 20), (30, 39)], bags))
+  screen = type_keys(edit app, "111122222a ")
+  expect screen.contains("Loaded 2   Missed 0   To go 8")
+
+  // Athens has two bags circling, two stored and one waiting.
+  expect line_with(screen, "Athens").contains("05:00-06:40   5  OPEN")
+  expect line_with(screen, "Bonaire").contains("07:30-08:15   3  opens")
+  expect line_with(screen, "2►").ends_with("►s─┤  2 load 3 back")
+}
+
+test "a lane's keys are lit only if they'd work, and only a bag that's too late is struck out" {
+  bags = [0, 1, 1, 1, 1, 1, 2, 2].map(flight => (Size(0), Size(flight)))
+  var app = app_with(shift_of([(0, 2), (0, 20), (30, 39)], bags))
+  (keys, lit) = each(("1111112", "a2s34"), ("11111123", "asd"))
+  _ = type_keys(edit app, keys)
+  runs = picture(app).runs()[16..20].flat_map(row => row)
+  expect runs.filter(run => run.style == look.key).map(run => run.text).join("") == lit
+  expect runs.filter(run => run.style.strike).map(run => run.text) == [" ATH✗"]
+}
+
+test "a full lane's refusal names the key that releases it" {
+  (park, release) = each(("1", "a"), ("2", "s"), ("3", "d"), ("4", "f"))
+  var app = app_with(shift_of([(20, 28)], List.filled(7, (Size(0), Size(0)))))
+  expect line_with(type_keys(edit app, park.repeat(7)), "is full").trim()
+    == "Lane {park} is full. Choose another, or release it with {release}."
+}
+
 test "a refused move says why until the next move, and takes no turn" {
   var app = app_with(shift_of([(20, 28)], List.filled(7, (Size(0), Size(0)))))
   expect type_keys(edit app, "d").contains("Lane 3 is empty")
@@ -205,6 +234,24 @@ test "a player who makes the rival's moves gets her score, and r replays the shi
   expect type_keys(edit app, "").contains("Marijke worked the same shift, and loaded {score}.")
   _ = type_keys(edit app, "r")
   expect app == start
+}
+
+test "a player who loads nothing is still compared with the rival's own score" {
+  level = each(Level.all)
+  var app = App.new(5)
+  app.start(level)
+  screen = type_keys(edit app, " ".repeat(110))
+  rival_score = rival.score(timetable.plan(level, 5))
+  expect screen.contains("You loaded 0 of") and screen.contains("and loaded {rival_score}.")
+  expect screen.contains("The lost luggage desk would like a word.")
+}
+
+test "the menu gives each level's flights and delays" {
+  level = each(Level.all)
+  plan = timetable.plan(level, 41)
+  var app = App.new(41)
+  expect line_with(type_keys(edit app, ""), level.title)
+    .contains(" {plan.departures.size} flights, {plan.delays.size} delay")
 }
 
 test "the menu starts each level, and offers the next seed after a shift" {
