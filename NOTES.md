@@ -19,7 +19,7 @@
 - A turn is five minutes on the clock, which starts at 05:00. A flight is open for nine turns, unless a delay holds it open.
 - A delay moves a flight's opening and its closing. If the flight opens before the delay takes effect, it stays open, and only its closing moves.
 - The waiting belt and the loop have no limit. A bag that comes back queues behind those that are waiting, and ahead of the next turn's arrivals.
-- A shift ends once every bag has checked in and none can still be loaded. Any that are left in lanes or on the loop are missed.
+- A shift ends once every bag has checked in and the flights of all that are left have closed, even if they were past saving sooner. Any that are left in lanes or on the loop are missed.
 - The board lists the ten flights that close first, and counts the rest. News of a delay takes the place of that count, and is shown even if its flight isn't listed.
 - Replaying a shift keeps its seed, and going back to the menu moves on to the next seed.
 - On a terminal that's too small, the game waits, and only q works.

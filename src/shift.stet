@@ -363,7 +363,7 @@ fn Shift.check_in_arrivals(edit self) {
   }
 }
 
-// Whether no more bags can be loaded, whatever the player does.
+// Whether every bag has checked in, and those still in hand are all for flights that have closed.
 fn Shift.is_lost_cause(self) -> Bool {
   @arrivals.is_empty()
     and @hall.in_hand().all(bag => @flights[bag.flight].window.status(@now) is :closed)

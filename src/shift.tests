@@ -50,10 +50,18 @@ test "the shift ends when its last bag is loaded" {
   expect shift.is_over() and shift.hall.loaded.size == 1
 }
 
-test "the shift ends when no bag can be loaded, and those in hand are missed" {
+test "the shift ends when the flights of the bags in hand have closed, and those are missed" {
   var shift = shift_of([(1, 2), (50, 60)], [(0, 0), (0, 0)])
   play_all(edit shift, [:park(0), :wait])
   expect shift.is_over() and tags(shift.hall.missed) == [1, 0]
+}
+
+test "the shift goes on until a bag's flight closes, even if it's too late to load it" {
+  var shift = shift_of([(0, 2)], [(0, 0)])
+  shift.play(:wait)
+  expect not shift.is_over()
+  shift.play(each(Move.wait, Move.park(0)))
+  expect shift.is_over() and tags(shift.hall.missed) == [0]
 }
 
 test "a delay sends back a bag that would have been loaded" {
