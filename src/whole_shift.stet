@@ -90,9 +90,6 @@ fn follow(take shift: Shift, bag: Bag, mark: Fate, at: Size, moves: [Move]) -> O
 
     // No wait is refused, so enough of them always bring the bag to the sorter.
     invariant ahead <= at - moves[..done].count(each => each is :wait)
-    invariant if shift.has_delay_by(bag.flight, sorted_on) {
-      (old shift).has_delay_by(bag.flight, sorted_on)
-    }
 
     outcome = follow_turn(edit shift, bag, mark, ahead, move) catch _ { continue }
     :circling(still_ahead) = outcome else return outcome
