@@ -19,6 +19,34 @@ test "q quits, and the terminal is put back" {
   expect Stdout.out.contains("Departures")
 }
 
+test "a question that was asked on a small terminal outlasts resizing, and y quits cleanly" {
+  run_as_written()
+  Env.arguments = ["--seed", "1"]
+  Stdin.after(1s, "3" + " ".repeat(30))
+  resize_after(2s, 60, 20)
+  Stdin.after(3s, "q")
+  resize_after(4s, 80, 24)
+  resize_after(5s, 60, 20)
+  Stdin.after(6s, "y")
+  start = Clock.now()
+  expect main() == 0 and Clock.now() - start >= 6s
+
+  // The cursor jumps over blanks, so these are single words, from the small and the full screen.
+  expect Stdout.out.contains("quits,") and Stdout.out.contains("yes,")
+}
+
+fn resize_after(time: Duration, columns: Int, rows: Int) {
+  Terminal.after(time, columns, rows)
+  Signals.after(time, :winch)
+}
+
+test "q quits cleanly from the menu on a small terminal" {
+  run_as_written()
+  resize_after(1s, 60, 20)
+  Stdin.after(2s, "q")
+  expect main() == 0 and Stdout.out.contains("columns")
+}
+
 test "--seed chooses the shift" {
   run_as_written()
   Env.arguments = ["--seed", "4711"]

@@ -12,46 +12,57 @@ import ./timetable { Level }
 
 const title = " EARLY BAG LANES"
 const message_row = look.rows - 2
+const question = "Abandon this shift?"
 
 // This runs again after every key, so it changes the state only inside a handler.
 pub fn show(edit app: App) {
   ui.with_size((columns, rows) => {
     if columns < look.columns or rows < look.rows {
-      ui.text("The game needs {look.columns} columns and {look.rows} rows. Press q to quit.")
-      if ui.is_pressed(:char('q')) { ui.quit() }
-      return
+      ui.text(small_terminal_text(app.page))
+    } else {
+      ui.canvas((edit frame) => {
+        frame.put_frame((columns - look.columns) / 2, (rows - look.rows) / 2, picture(app))
+      })
+
+      handle_keys(edit app)
     }
 
-    ui.canvas((edit frame) => {
-      frame.put_frame((columns - look.columns) / 2, (rows - look.rows) / 2, picture(app))
-    })
-
-    handle_keys(edit app)
+    handle_quitting(edit app)
   })
 }
 
+// The question is kept short, so that it and its keys fit in very little room.
+fn small_terminal_text(page: Page) -> Text {
+  if page is :leaving { return "{question} y quits, n or Esc keeps it." }
+  "The game needs {look.columns} columns and {look.rows} rows. Press q to quit."
+}
+
+// The keys that work on a terminal of any size.
+fn handle_quitting(edit app: App) {
+  match app.page {
+    :menu | :results(_) => if ui.is_pressed(:char('q')) { ui.quit() }
+    :playing | :help => if ui.is_pressed(:char('q')) { app.page = :leaving }
+    :leaving => {
+      if ui.is_pressed(:char('y')) { ui.quit() }
+      if ui.is_pressed(:escape) or ui.is_pressed(:char('n')) { app.page = :playing }
+    }
+  }
+}
+
+// The keys that work only while their page can be seen.
 fn handle_keys(edit app: App) {
   match app.page {
     :menu => handle_menu(edit app)
     :playing => {
       handle_moves(edit app)
       if ui.is_pressed(:char('?')) { app.page = :help }
-      if ui.is_pressed(:char('q')) { app.page = :leaving }
     }
-    :help => {
-      if ui.is_pressed(:escape) or ui.is_pressed(:char('?')) { app.page = :playing }
-      if ui.is_pressed(:char('q')) { app.page = :leaving }
-    }
+    :help => if ui.is_pressed(:escape) or ui.is_pressed(:char('?')) { app.page = :playing }
     // The keys that make moves do nothing on these pages, so that one too many does no harm.
-    :leaving => {
-      if ui.is_pressed(:char('y')) { ui.quit() }
-      if ui.is_pressed(:char('m')) { app.move_on() }
-      if ui.is_pressed(:escape) or ui.is_pressed(:char('n')) { app.page = :playing }
-    }
+    :leaving => if ui.is_pressed(:char('m')) { app.move_on() }
     :results(_) => {
       if ui.is_pressed(:char('r')) { app.start(app.level) }
       if ui.is_pressed(:char('m')) { app.move_on() }
-      if ui.is_pressed(:char('q')) { ui.quit() }
     }
   }
 }
@@ -60,8 +71,6 @@ fn handle_menu(edit app: App) {
   for at, level in Level.all {
     if ui.is_pressed(:char(level_keys[at])) { app.start(level) }
   }
-
-  if ui.is_pressed(:char('q')) { ui.quit() }
 }
 
 fn handle_moves(edit app: App) {
@@ -88,7 +97,7 @@ fn picture(app: App) -> Frame {
     :menu => menu_view.draw_menu(edit frame, app.seed)
     :playing => draw_shift(edit frame, app, app.refusal.map(refusal => explain(refusal)) else "")
     :help => menu_view.draw_help(edit frame)
-    :leaving => draw_shift(edit frame, app, "Abandon this shift?")
+    :leaving => draw_shift(edit frame, app, question)
     :results(rival_score) => results_view.draw(edit frame, app, rival_score)
   }
 

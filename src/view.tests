@@ -279,11 +279,52 @@ fn quits(edit app: App, keys: Str, size: (Int, Int) = (80, 24)) -> Bool {
   session.has_quit()
 }
 
-test "q quits at once on a terminal that's too small" {
+test "on a terminal that's too small, q asks first, and only its answers work" {
+  size = each((79, 24), (80, 23), (60, 1), (20, 3))
   var app = app_with(shift_of([(2, 5)], [(0, 0)]))
   before = copy app
-  expect not quits(edit app, "1a ?ym", (79, 24)) and app == before
-  expect quits(edit app, "q", (79, 24))
+  expect not quits(edit app, "1a ?ym", size) and app == before
+  expect not quits(edit app, "q1a ?mq", size)
+  expect type_keys(edit app, "", size).words().list().join(" ")
+    == "Abandon this shift? y quits, n or Esc keeps it."
+  expect not quits(edit app, each("n", "\x1b"), size) and app == before
+  expect quits(edit app, "qy", size)
+}
+
+test "q alone never ends a shift, on any page or at any size" {
+  size = each((80, 24), (200, 60), (79, 24), (80, 23), (1, 1), (0, 0))
+  var app = App.new(1)
+  _ = type_keys(edit app, each("3 ", "3 ?", "3 q"))
+  before = copy app
+  expect not quits(edit app, "qqq", size) and app == App { ..before, page: :leaving }
+  expect quits(edit app, "y", size)
+}
+
+test "on the menu or the results, q quits at once at any size" {
+  var app = App.new(1)
+  _ = type_keys(edit app, each("", "1" + " ".repeat(110)))
+  expect quits(edit app, "q", each((80, 24), (60, 20)))
+}
+
+// Resizes a terminal that's in use, types the keys, and returns the text on the screen.
+fn resize_and_type(edit session: ui.Session, edit app: App, size: (Int, Int), keys: Str) -> Text {
+  session.resize(size)
+  session.send_keys(keys)
+  session.render((edit provider) => with ui.View = edit provider { show(edit app) }).text()
+}
+
+test "the question stays up as the terminal grows and shrinks, until it's answered" {
+  var app = App.new(1), session = ui.Session.new((80, 24))
+  before = resize_and_type(edit session, edit app, (80, 24), "3" + " ".repeat(30))
+  expect resize_and_type(edit session, edit app, (60, 20), "q").contains("Abandon this shift?")
+  if each(true, false) {
+    expect resize_and_type(edit session, edit app, (80, 24), "").contains("Abandon this shift?")
+    expect resize_and_type(edit session, edit app, (60, 20), "").contains("Abandon this shift?")
+  }
+
+  expect resize_and_type(edit session, edit app, (60, 20), "n ").contains("needs 80 columns")
+  expect resize_and_type(edit session, edit app, (80, 24), "") == before
+  expect before.contains("07:30  May holiday") and not session.has_quit()
 }
 
 test "from the results, m offers the next seed, and q quits" {
