@@ -7,6 +7,7 @@ import ./timetable { Level, Seed }
 pub type Page =
   | menu
   | playing
+  | overview
   | help
   | leaving  // Asks before a shift is abandoned.
   | results(rival_score: Size)

@@ -11,23 +11,21 @@ const status_column = 34
 const timeline_column = 48
 const timeline_turns = 31
 
-// Takes a row for the headings, one for each flight, and one for news of delays.
-pub fn draw(edit frame: Frame, top: Int, shift: Shift) {
+// Takes a row for the headings, `slots` rows for flights, and one for news of delays.
+pub fn draw(edit frame: Frame, top: Int, shift: Shift, slots: Size = board_size) {
   frame.put(1, top, "Departures", look.strong)
   frame.put(times_column, top, "Loading", look.faint)
   frame.put(bags_column, top, "Bags", look.faint)
   frame.put(timeline_column, top, "now       +10       +20 turns", look.faint)
 
   listed = shift.flights_to_come()
-  for row, at in listed.first_items(board_size) {
-    draw_flight(edit frame, top + 1 + row, shift, at)
-  }
+  for row, at in listed.first_items(slots) { draw_flight(edit frame, top + 1 + row, shift, at) }
 
-  news_row = top + 1 + board_size
+  news_row = top + 1 + slots
   if delay_news(shift) is some(news) {
     frame.put(1, news_row, news, look.warning)
-  } else if listed.size > board_size {
-    later = listed.size - board_size
+  } else if listed.size > slots {
+    later = listed.size - slots
     frame.put(
       city_column,
       news_row,

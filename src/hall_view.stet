@@ -47,6 +47,38 @@ pub fn draw(edit frame: Frame, top: Int, shift: Shift) {
   draw_last_sorted(edit frame, loop_row + 1, shift)
 }
 
+// Draws every waiting bag, and then every circling one. The 72 bags of the largest shift take at
+// most eight rows, however they're split between the two.
+pub fn draw_whole_belts(edit frame: Frame, top: Int, shift: Shift) {
+  hall = shift.hall
+  loop_row = top + draw_whole_belt(edit frame, top, shift, "Waiting", hall.waiting, [])
+  _ = draw_whole_belt(edit frame, loop_row, shift, "Loop", hall.circling, forecast.of_loop(shift))
+}
+
+// Wraps the bags like a line of text, and returns how many rows that took.
+fn draw_whole_belt(
+  edit frame: Frame,
+  top: Int,
+  shift: Shift,
+  label: Str,
+  bags: [Bag],
+  fates: [Fate],
+) -> Int {
+  frame.put(1, top, label, look.strong)
+  if bags.is_empty() {
+    frame.put(belt_column, top, " empty", look.faint)
+    return 1
+  }
+
+  frame.put(belt_column - 2, top, "◄", look.plain)
+  for at, bag in bags {
+    column = belt_column + (at % waiting_slots) * bag_width
+    draw_bag(edit frame, column, top + at / waiting_slots, shift, bag, fates.get(at))
+  }
+
+  bags.size.ceil_div(waiting_slots)
+}
+
 fn draw_preview(edit frame: Frame, row: Int, shift: Shift) {
   if shift.preview().is_empty() { frame.put(belt_column, row, " no more bags", look.faint) }
   for at, arrival in shift.preview() {

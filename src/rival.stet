@@ -11,8 +11,8 @@ pub fn score(plan: Plan) -> Size {
   shift.hall.loaded.size
 }
 
-// She thinks each move through to the end, seeing no further ahead than a player. She does know the
-// order of every bag in the hall, even where the screen only has room to count them.
+// She thinks each move through to the end, seeing no further ahead than a player. She knows the
+// order of every bag in the hall, which a player can look up in the overview.
 pub fn choose(shift: Shift) -> Move {
   known = shift.as_known()
   var best = habit(known)

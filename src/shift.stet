@@ -113,7 +113,7 @@ pub fn Shift.flights_to_come(self) -> List<Int> {
     .sorted_by(at => @flights[at].window.closes)
 }
 
-// This shift with only as much of its future as the player can see: the bags in the preview, no
+// This shift with only as much of its future as the main screen shows: the bags in the preview, no
 // more delays, and a guess that flights beyond the board leave with the last one on it.
 pub fn Shift.as_known(self) -> Shift {
   to_come = @flights_to_come()

@@ -41,7 +41,7 @@ fn small_terminal_text(page: Page) -> Text {
 fn handle_quitting(edit app: App) {
   match app.page {
     :menu | :results(_) => if ui.is_pressed(:char('q')) { ui.quit() }
-    :playing | :help => if ui.is_pressed(:char('q')) { app.page = :leaving }
+    :playing | :overview | :help => if ui.is_pressed(:char('q')) { app.page = :leaving }
     :leaving => {
       if ui.is_pressed(:char('y')) { ui.quit() }
       if ui.is_pressed(:escape) or ui.is_pressed(:char('n')) { app.page = :playing }
@@ -55,8 +55,10 @@ fn handle_keys(edit app: App) {
     :menu => handle_menu(edit app)
     :playing => {
       handle_moves(edit app)
+      if ui.is_pressed(:char('v')) { app.page = :overview }
       if ui.is_pressed(:char('?')) { app.page = :help }
     }
+    :overview => if ui.is_pressed(:escape) or ui.is_pressed(:char('v')) { app.page = :playing }
     :help => if ui.is_pressed(:escape) or ui.is_pressed(:char('?')) { app.page = :playing }
     // The keys that make moves do nothing on these pages, so that one too many does no harm.
     :leaving => if ui.is_pressed(:char('m')) { app.move_on() }
@@ -84,7 +86,8 @@ fn handle_moves(edit app: App) {
 
 table keys_on(page: Page) -> List<(Str, Str)> {
   :menu       => [("123", "start a shift"), ("q", "quit")]
-  :playing    => [("1234", "park"), ("asdf", "release"), ("Space", "wait"), ("?", "help"), ("q", "quit")]
+  :playing    => [("1234", "park"), ("asdf", "release"), ("Space", "wait"), ("v", "overview"), ("?", "help"), ("q", "quit")]
+  :overview   => [("Esc or v", "back to the shift"), ("q", "quit")]
   :help       => [("Esc", "back to the shift")]
   :leaving    => [("y", "yes, quit"), ("n", "no, keep playing"), ("m", "menu")]
   :results(_) => [("r", "replay this shift"), ("m", "menu, for a new one"), ("q", "quit")]
@@ -96,6 +99,7 @@ fn picture(app: App) -> Frame {
   match app.page {
     :menu => menu_view.draw_menu(edit frame, app.seed)
     :playing => draw_shift(edit frame, app, app.refusal.map(refusal => explain(refusal)) else "")
+    :overview => draw_overview(edit frame, app)
     :help => menu_view.draw_help(edit frame)
     :leaving => draw_shift(edit frame, app, question)
     :results(rival_score) => results_view.draw(edit frame, app, rival_score)
@@ -109,6 +113,13 @@ fn draw_shift(edit frame: Frame, app: App, message: Str) {
   board_view.draw(edit frame, 1, app.shift)
   hall_view.draw(edit frame, 14, app.shift)
   frame.put(1, message_row, message, look.bad)
+}
+
+// The largest shift needs every row, so there's none for a message.
+fn draw_overview(edit frame: Frame, app: App) {
+  flights = app.shift.flights.size
+  board_view.draw(edit frame, 1, app.shift, slots: flights)
+  hall_view.draw_whole_belts(edit frame, 3 + flights, app.shift)
 }
 
 fn explain(refusal: Refusal) -> Text {

@@ -283,8 +283,8 @@ test "on a terminal that's too small, q asks first, and only its answers work" {
   size = each((79, 24), (80, 23), (60, 1), (20, 3))
   var app = app_with(shift_of([(2, 5)], [(0, 0)]))
   before = copy app
-  expect not quits(edit app, "1a ?ym", size) and app == before
-  expect not quits(edit app, "q1a ?mq", size)
+  expect not quits(edit app, "1a ?vym", size) and app == before
+  expect not quits(edit app, "q1a ?vmq", size)
   expect type_keys(edit app, "", size).words().list().join(" ")
     == "Abandon this shift? y quits, n or Esc keeps it."
   expect not quits(edit app, each("n", "\x1b"), size) and app == before
@@ -294,7 +294,7 @@ test "on a terminal that's too small, q asks first, and only its answers work" {
 test "q alone never ends a shift, on any page or at any size" {
   size = each((80, 24), (200, 60), (79, 24), (80, 23), (1, 1), (0, 0))
   var app = App.new(1)
-  _ = type_keys(edit app, each("3 ", "3 ?", "3 q"))
+  _ = type_keys(edit app, each("3 ", "3 v", "3 ?", "3 q"))
   before = copy app
   expect not quits(edit app, "qqq", size) and app == App { ..before, page: :leaving }
   expect quits(edit app, "y", size)
@@ -325,6 +325,74 @@ test "the question stays up as the terminal grows and shrinks, until it's answer
   expect resize_and_type(edit session, edit app, (60, 20), "n ").contains("needs 80 columns")
   expect resize_and_type(edit session, edit app, (80, 24), "") == before
   expect before.contains("07:30  May holiday") and not session.has_quit()
+}
+
+// The bags in the overview's list of this name, as they're read, such as "ATH" or "ATH✓".
+fn listed(screen: Str, label: Str) -> List<Text> {
+  words = screen.words().list()
+  start = words.find(label) else panic("no {label} in\n{screen}")
+  rest = words[start + 1..]
+  end = rest.find_where(word => word is "Loop" | "Esc") else panic("no keys in\n{screen}")
+  rest[..end].filter(word => word != "◄").map(word => Text(word))
+}
+
+fn holiday_overview(seed: u64, turns: Size) -> Text {
+  var app = App.new(seed)
+  type_keys(edit app, "3" + " ".repeat(turns) + "v")
+}
+
+fn flight_rows(screen: Str) -> List<Text> {
+  screen.lines()
+    .filter(line => line.contains("opens in") or line.contains("OPEN,"))
+    .map(line => Text(line.trim()))
+}
+
+test "the overview shows a long belt whole, and says that the loop is empty" {
+  screen = holiday_overview(1, 30)
+  expect screen.contains("07:30  May holiday") and listed(screen, "Loop") == ["empty"]
+  expect listed(screen, "Waiting").join(" ")
+    == "BON KRK MAD BON KRK KRK MAD BON GVA MAD MAD BON KRK"
+}
+
+test "the overview shows a long loop whole, with its marks, and no move is made there" {
+  var app = App.new(1)
+  before = type_keys(edit app, "3" + " ".repeat(20) + "1111122222as")
+  screen = type_keys(edit app, "v")
+  expect listed(screen, "Loop").join(" ") == "KRK↺ MAD↺ IST✗ IST✗ BON↺ KRK✓ KRK✓ MAD✓"
+  expect listed(screen, "Waiting").join(" ") == "BON GVA MAD MAD BON KRK BON"
+  expect type_keys(edit app, "1 \x1b") == before and before.contains("07:40  May holiday")
+  expect app.shift.hall.lanes.all(bags => bags.is_empty())
+}
+
+test "the overview lists a flight that's beyond the board, above a belt of several rows" {
+  screen = holiday_overview(18267, 40)
+  flights = flight_rows(screen)
+  expect flights.size == 11
+    and flights[10].starts_with("BON  Bonaire   12:30-13:15      opens in 50 ")
+  waiting = listed(screen, "Waiting")
+  expect waiting.size == 37 and waiting.last_items(4).join(" ") == "CUR FAO LIS OSL"
+}
+
+test "the overview warns of a delay that's announced, and not of one that isn't" {
+  screen = holiday_overview(1, 20)
+  flights = flight_rows(screen)
+  expect flights.size == 12 and flights[10].starts_with("PRG") and flights[11].starts_with("HEL")
+  expect flights[2].starts_with("KRK  Kraków    DELAY in 3 ")
+    and flights[2].contains("opens in 16 ")
+  expect line_with(screen, "Bonaire").contains("07:50-08:35")
+}
+
+test "v is in the line of keys, and a look at the overview changes nothing, even a refusal" {
+  var app = App.new(41)
+  expect type_keys(edit app, "3         1d").lines()[23].trim()
+    == "1234 park   asdf release   Space wait   v overview   ? help   q quit"
+  before = copy app
+  expect before.refusal is not none
+  screen = type_keys(edit app, "v")
+  expect screen.lines()[23].trim() == "Esc or v back to the shift   q quit"
+  expect type_keys(edit app, "1234asdf ymnr") == screen
+  _ = type_keys(edit app, each("v", "\x1b", "qn"))
+  expect app == before
 }
 
 test "from the results, m offers the next seed, and q quits" {
