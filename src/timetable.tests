@@ -30,3 +30,11 @@ test "every delay happens, and an idle shift ends with every bag missed" (
   expect shift.flights.count(flight => flight.is_delayed) == level.delays
   expect shift.hall.missed.size == drawn.arrivals.size
 }
+
+test "no shift has more flights or bags than the overview has room for" (level: Level, seed: Seed) {
+  drawn = plan(level, seed)
+  expect drawn.departures.size <= 12
+  for flight in 0..drawn.departures.size {
+    expect drawn.arrivals.count(arrival => arrival.flight == flight) <= 6
+  }
+}

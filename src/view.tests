@@ -1,5 +1,6 @@
 // A Session runs the view with no terminal.
 import random
+import ./flight { City }
 import ./hall { Bag }
 import ./helpers { shift_of }
 import ./rival
@@ -327,6 +328,15 @@ test "the question stays up as the terminal grows and shrinks, until it's answer
   expect before.contains("07:30  May holiday") and not session.has_quit()
 }
 
+test "resizing changes nothing, on any page of a shift" {
+  var app = App.new(1), session = ui.Session.new((80, 24))
+  screen = resize_and_type(edit session, edit app, (80, 24), each("3 ", "3 v", "3 ?", "3 q"))
+  before = copy app
+  _ = resize_and_type(edit session, edit app, (60, 20), "1a v?")
+  _ = resize_and_type(edit session, edit app, (120, 40), "")
+  expect resize_and_type(edit session, edit app, (80, 24), "") == screen and app == before
+}
+
 // The bags in the overview's list of this name, as they're read, such as "ATH" or "ATH✓".
 fn listed(screen: Str, label: Str) -> List<Text> {
   words = screen.words().list()
@@ -393,6 +403,106 @@ test "v is in the line of keys, and a look at the overview changes nothing, even
   expect type_keys(edit app, "1234asdf ymnr") == screen
   _ = type_keys(edit app, each("v", "\x1b", "qn"))
   expect app == before
+}
+
+// Holds the overview to the shift, and to all that the main screen shows of it.
+fn expect_true_overview(edit app: App) {
+  before = copy app
+  main = type_keys(edit app, "")
+  overview = type_keys(edit app, "v")
+  expect type_keys(edit app, "v") == main and app == before
+  expect overview.lines()[0] == main.lines()[0]
+  expect_every_flight(overview, main, app.shift)
+  expect_every_bag(overview, main, app.shift)
+}
+
+fn expect_every_flight(overview: Str, main: Str, shift: Shift) {
+  rows = flight_rows(overview)
+  expect rows.first_items(10) == flight_rows(main)
+  to_come = shift.flights.filter(flight => flight.window.closes > shift.now)
+  expect rows.map(row => row.first_bytes(3))
+    == to_come.sorted_by(flight => flight.window.closes).map(flight => flight.city.code)
+  expect overview.lines().filter(line => line.contains("Ding dong"))
+    == main.lines().filter(line => line.contains("Ding dong"))
+}
+
+fn expect_every_bag(overview: Str, main: Str, shift: Shift) {
+  waiting = shift.hall.waiting.map(bag => Text(shift.flights[bag.flight].city.code))
+  var circling = List<Text>()
+  for at, bag in shift.hall.circling {
+    flight = shift.flights[bag.flight]
+    mark = match flight.expected().status(shift.now + at) {
+      :early => "↺"
+      :open => "✓"
+      :closed => "✗"
+    }
+
+    circling.push("{flight.city.code}{mark}")
+  }
+
+  expect listed(overview, "Waiting").join(" ")
+    == if waiting.is_empty() { "empty" } else { waiting.join(" ") }
+  expect listed(overview, "Loop").join(" ")
+    == if circling.is_empty() { "empty" } else { circling.join(" ") }
+  expect_start_of(waiting, line_with(main, "Waiting"))
+  expect_start_of(circling, line_with(main, "Sorter"))
+}
+
+// A line of the main screen has to show the first of these bags, and count the rest.
+fn expect_start_of(bags: [Text], line: Str) {
+  belt = line.replace("─", " ").replace("╯", " ")
+  words = belt.words().list()
+  shown = words.filter(word => City.all.any(city => word.starts_with(city.code)))
+  expect shown.join(" ") == bags[..shown.size].join(" ")
+  expect shown.size == bags.size or words.has("+{bags.size - shown.size}")
+}
+
+test "the overview is true, and agrees with the main screen, after any moves" (
+  level: Level,
+  seed: u64,
+) {
+  var app = App.new(seed), rng = random.new(seed)
+  app.start(level)
+
+  // In some shifts releases are rare, so that the belt and the loop get long.
+  release_odds = rng.between(2, 12)
+  while not app.shift.is_over() {
+    // Looking after every move would be slow.
+    if rng.below(25) == 0 { expect_true_overview(edit app) }
+    lane = rng.below(lane_count)
+    app.shift.play(
+      if rng.below(release_odds) == 0 { :release(lane) } else { :park(lane) }
+    ) catch _ {
+      app.shift.play(:wait)
+    }
+  }
+}
+
+test "the overview fits with all 12 flights, and all 72 bags on the belt or the loop" {
+  flights = List.filled_by(12, at => (Size(90 + at), Size(99 + at)))
+  bags = List.filled_by(72, at => (Size(0), Size(at % 12)))
+  var shift = shift_of(flights, bags, [Delay { announced: 28, flight: 11, turns: 9 }])
+  for at in 0..24 { shift.play(:park(at % lane_count)) }
+  for lane in 0..lane_count { shift.play(:release(lane)) }
+
+  // Each turn sends a bag from the loop to the belt, so both lists wrap in every way.
+  for circling in reverse 0..=20 {
+    expect shift.hall.circling.size == circling and shift.hall.waiting.size == 72 - circling
+    var app = app_with(shift)
+    expect_true_overview(edit app)
+    shift.play(:wait)
+  }
+}
+
+test "the overview gives away no bag beyond the preview, and no delay before it's announced" {
+  flights = List.filled_by(12, at => (Size(20 + at), Size(29 + at)))
+  bags = List.filled_by(9, turn => (Size(turn), Size(turn + 3)))
+  flight = Size(each(0..12))
+  var plain = app_with(shift_of(flights, bags + [(15, 0)]))
+  var surprising =
+    app_with(shift_of(flights, bags + [(9, flight)], [Delay { announced: 4, flight, turns: 9 }]))
+  expect type_keys(edit surprising, "11av") == type_keys(edit plain, "11av")
+  expect flight_rows(type_keys(edit surprising, "v v"))[flight].contains("DELAY in 3")
 }
 
 test "from the results, m offers the next seed, and q quits" {

@@ -31,6 +31,11 @@ fn main() {
   wait_for(terminal, edit screen, "05:00  May holiday")
   terminal.add(" ".bytes)
   wait_for(terminal, edit screen, "05:05")
+  terminal.add("v".bytes)
+  wait_for(terminal, edit screen, "back to the shift")
+  terminal.add(" v".bytes)
+  wait_for(terminal, edit screen, "v overview")
+  wait_for(terminal, edit screen, "05:05")
 
   // Sit out the rest of the longest kind of shift.
   terminal.add(" ".repeat(150).bytes)
