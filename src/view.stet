@@ -37,8 +37,20 @@ fn small_terminal_text(page: Page) -> Text {
   "The game needs {look.columns} columns and {look.rows} rows. Press q to quit."
 }
 
+spec fn is_under_way(page: Page) -> Bool { page is not :menu | :results(_) }
+
 // The keys that work on a terminal of any size.
 fn handle_quitting(edit app: App) {
+  // Asking and answering change nothing but the page, and never lead to the menu or the results.
+  claim app == App { ..old app, page: app.page }
+  claim is_under_way(app.page) == is_under_way(old app.page)
+
+  // During a shift, the game quits only at a y, and only if the question was already up.
+  claim before ui.quit() {
+    not is_under_way(old app.page)
+      or (old app.page is :leaving and ui.is_pressed(key: :char('y')) returned true)
+  }
+
   match app.page {
     :menu | :results(_) => if ui.is_pressed(:char('q')) { ui.quit() }
     :playing | :overview | :help => if ui.is_pressed(:char('q')) { app.page = :leaving }
@@ -51,6 +63,13 @@ fn handle_quitting(edit app: App) {
 
 // The keys that work only while their page can be seen.
 fn handle_keys(edit app: App) {
+  claim ui.quit never called
+
+  // No key changes the shift while the overview is up.
+  claim if old app.page is :overview {
+    app == App { ..old app, page: app.page } and app.page is :overview | :playing
+  }
+
   match app.page {
     :menu => handle_menu(edit app)
     :playing => {
