@@ -16,6 +16,9 @@ None.
 10. The overview gives away no bag beyond the preview, and no delay that hasn't been announced.
 11. Looking at the overview, resizing, or answering no costs no turn and changes nothing in the shift.
 12. The key q alone never ends a shift that's under way, at any size.
+13. The debrief shows each turn exactly as it really stood, and both shifts end on the scores in the results. Looking changes neither.
+14. If I take over and make the same moves again, the shift ends exactly as it did.
+15. Practice never changes my first try's score, and never passes for a first try.
 
 ## Other rules
 - A turn is five minutes on the clock, which starts at 05:00. A flight is open for nine turns, unless a delay holds it open.
@@ -28,6 +31,11 @@ None.
 - The board lists the ten flights that close first, and counts the rest. News of a delay takes the place of that count, and is shown even if its flight isn't listed.
 - Replaying a shift keeps its seed, and going back to the menu moves on to the next seed.
 - Esc and another key within 50 ms are read as Alt and that key, and do nothing.
-- v opens the overview only from the main screen. Answering no to "Abandon this shift?" goes back to the main screen, even if q was pressed in the overview or the help.
-- On a terminal that's too small, the game waits, and only q and its answers work. During a shift q asks first: y quits, and n or Esc withdraws the question, but m isn't offered. On the menu or the results, q quits at once.
+- During a shift, v opens the overview only from the main screen. Answering no to "Abandon this shift?" goes back to the main screen, even if q was pressed in the overview or the help.
+- On a terminal that's too small, the game waits, and only q and its answers work. During a shift q asks first: y quits, and n or Esc withdraws the question, but m isn't offered. On the menu, the results or the debrief, q quits at once.
 - The question stays up when the terminal grows or shrinks.
+- In the debrief and in practice, the top line says so in place of the game's name. The debrief of a practice calls it "your practice".
+- In the debrief's overview, only Esc, v and q work.
+- The debrief says why x or Enter did nothing until I move to another turn or shift.
+- Marijke "would have done the same" only if she'd have chosen the same lane too.
+- Past the end of the shorter shift, the debrief still counts turns by the longer one. So Left may take several presses to move the shorter one off its end, where it still names the flights that closed on its last turn.
