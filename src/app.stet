@@ -1,5 +1,6 @@
 // The state of the interface, and what the player can do to it.
 import ./hall { Refusal }
+import ./history { History, Step }
 import ./rival
 import ./shift { Move, Plan, Shift }
 import ./timetable { Level, Seed }
@@ -10,12 +11,14 @@ pub type Page =
   | overview
   | help
   | leaving  // Asks before a shift is abandoned.
-  | results(rival_score: Size)
+  | results(hers: History)
 
 pub data App {
   level: Level,
   seed: Seed,
   shift: Shift,
+  // The turns that led up to `shift`.
+  steps: List<Step> = [],
   page: Page = :playing,
   // Why the last move was refused, if it was.
   refusal: Refusal? = none,
@@ -36,6 +39,12 @@ pub fn App.start(edit self, level: Level) {
 
 pub fn App.play(edit self, move: Move) {
   @refusal = none
-  @shift.play(move) catch refusal { @refusal = refusal }
-  if @shift.is_over() { @page = :results(rival.score(timetable.plan(@level, @seed))) }
+  step = Step { shift: Frozen.of(@shift), move }
+  @shift.play(move) catch refusal {
+    @refusal = refusal
+    return
+  }
+
+  @steps.push(step)
+  if @shift.is_over() { @page = :results(rival.work(timetable.plan(@level, @seed))) }
 }

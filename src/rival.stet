@@ -1,14 +1,20 @@
 // Marijke, the computer player, who works the same shift to set a score to beat.
 import ./forecast
 import ./hall { Bag, Lane, lane_capacity, lane_count }
+import ./history { History, Step }
 import ./shift { Move, Plan, Shift }
 
 pub const name = "Marijke"
 
-pub fn score(plan: Plan) -> Size {
-  var shift = Shift.new(plan)
-  while not shift.is_over() { make(edit shift, choose(shift)) }
-  shift.hall.loaded.size
+pub fn work(plan: Plan) -> History {
+  var shift = Shift.new(plan), steps = List<Step>()
+  while not shift.is_over() {
+    move = choose(shift)
+    steps.push(Step { shift: Frozen.of(shift), move })
+    make(edit shift, move)
+  }
+
+  History { steps, end: shift }
 }
 
 // She thinks each move through to the end, seeing no further ahead than a player. She knows the

@@ -78,7 +78,7 @@ test "no flight, bag or delay changes her move before it's on the screen" (seed:
 test "she loads most bags at every level, and fewer of them as the levels get harder" {
   percents = Level.all.map(level => {
     plans = List.filled_by(8, seed => timetable.plan(level, u64(seed)))
-    plans.sum(plan => score(plan)) * 100 / plans.sum(plan => plan.arrivals.size)
+    plans.sum(plan => work(plan).score()) * 100 / plans.sum(plan => plan.arrivals.size)
   })
 
   expect percents[0] > percents[1] > percents[2] >= 75

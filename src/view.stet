@@ -121,7 +121,7 @@ fn picture(app: App) -> Frame {
     :overview => draw_overview(edit frame, app)
     :help => menu_view.draw_help(edit frame)
     :leaving => draw_shift(edit frame, app, question)
-    :results(rival_score) => results_view.draw(edit frame, app, rival_score)
+    :results(hers) => results_view.draw(edit frame, app, hers.score())
   }
 
   frame.put_row(1, look.rows - 1, look.key_help(keys_on(app.page)))

@@ -242,7 +242,7 @@ test "a player who loads nothing is still compared with the rival's own score" {
   var app = App.new(5)
   app.start(level)
   screen = type_keys(edit app, " ".repeat(110))
-  rival_score = rival.score(timetable.plan(level, 5))
+  rival_score = rival.work(timetable.plan(level, 5)).score()
   expect screen.contains("You loaded 0 of") and screen.contains("and loaded {rival_score}.")
   expect screen.contains("The lost luggage desk would like a word.")
 }

@@ -1,0 +1,17 @@
+// The record of a shift, turn by turn.
+import ./flight { Turn }
+import ./shift { Move, Shift }
+
+// A shift as it stood on one turn, and the move that was then made. The shift is frozen because the
+// interface copies all of its state for each key.
+pub data Step { shift: Frozen<Shift>, move: Move }
+
+// A shift that has ended, with a step for each turn before that.
+pub data History { steps: List<Step>, end: Shift }
+
+// The shift as it stood before this turn's move, or at its end if it had ended by then.
+pub fn History.at(self, turn: Turn) -> read Shift {
+  if turn < @steps.size { @steps[turn].shift } else { @end }
+}
+
+pub fn History.score(self) -> Size { @end.hall.loaded.size }
