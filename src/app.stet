@@ -1,4 +1,5 @@
 // The state of the interface, and what the player can do to it.
+import ./debrief { Debrief }
 import ./hall { Refusal }
 import ./history { History, Step }
 import ./rival
@@ -12,6 +13,7 @@ pub type Page =
   | help
   | leaving  // Asks before a shift is abandoned.
   | results(hers: History)
+  | debrief(Debrief)
 
 pub data App {
   level: Level,
@@ -47,4 +49,9 @@ pub fn App.play(edit self, move: Move) {
 
   @steps.push(step)
   if @shift.is_over() { @page = :results(rival.work(timetable.plan(@level, @seed))) }
+}
+
+// The page of a debrief at the first turn, once the shift is over.
+pub fn App.debrief_page(self, hers: History) -> Page {
+  :debrief(Debrief.new(History { steps: @steps, end: @shift }, hers))
 }

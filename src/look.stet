@@ -30,8 +30,10 @@ pub fn tag(flight: Size) -> Style {
 }
 
 // One row of keys, each with what it does.
-pub fn key_help(keys: [(Str, Str)]) -> List<Run> {
-  keys.flat_map(((name, action)) => [Run { text: name, style: key }, Run { text: " {action}   " }])
+pub fn key_help(keys: [(Str, Str)], gap: Size) -> List<Run> {
+  keys.flat_map(((name, action)) => {
+    [Run { text: name, style: key }, Run { text: " {action}{" ".repeat(gap)}" }]
+  })
 }
 
 const start_minute = 5 * 60

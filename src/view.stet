@@ -3,14 +3,19 @@ import extra/term_ui as ui
 import extra/tui { Frame }
 import ./app { App, Page }
 import ./board_view
+import ./debrief { Debrief }
+import ./debrief_view
 import ./hall { Refusal, lane_count }
 import ./hall_view { park_keys, release_keys }
 import ./look
 import ./menu_view { level_keys }
 import ./results_view
+import ./rival
+import ./shift { Shift }
 import ./timetable { Level }
 
-const title = " EARLY BAG LANES"
+const title = "EARLY BAG LANES"
+const hall_row = 14
 const message_row = look.rows - 2
 const question = "Abandon this shift?"
 
@@ -37,7 +42,7 @@ fn small_terminal_text(page: Page) -> Text {
   "The game needs {look.columns} columns and {look.rows} rows. Press q to quit."
 }
 
-spec fn is_under_way(page: Page) -> Bool { page is not :menu | :results(_) }
+spec fn is_under_way(page: Page) -> Bool { page is not :menu | :results(_) | :debrief(_) }
 
 // The keys that work on a terminal of any size.
 fn handle_quitting(edit app: App) {
@@ -52,7 +57,7 @@ fn handle_quitting(edit app: App) {
   }
 
   match app.page {
-    :menu | :results(_) => if ui.is_pressed(:char('q')) { ui.quit() }
+    :menu | :results(_) | :debrief(_) => if ui.is_pressed(:char('q')) { ui.quit() }
     :playing | :overview | :help => if ui.is_pressed(:char('q')) { app.page = :leaving }
     :leaving => {
       if ui.is_pressed(:char('y')) { ui.quit() }
@@ -81,10 +86,12 @@ fn handle_keys(edit app: App) {
     :help => if ui.is_pressed(:escape) or ui.is_pressed(:char('?')) { app.page = :playing }
     // The keys that make moves do nothing on these pages, so that one too many does no harm.
     :leaving => if ui.is_pressed(:char('m')) { app.move_on() }
-    :results(_) => {
+    :results(hers) => {
+      if ui.is_pressed(:char('g')) { app.page = app.debrief_page(hers) }
       if ui.is_pressed(:char('r')) { app.start(app.level) }
       if ui.is_pressed(:char('m')) { app.move_on() }
     }
+    :debrief(_) => handle_debrief(edit app)
   }
 }
 
@@ -103,13 +110,24 @@ fn handle_moves(edit app: App) {
   if ui.is_pressed(:char(' ')) { app.play(:wait) }
 }
 
+fn handle_debrief(edit app: App) {
+  :debrief(debrief) = edit app.page else return
+  if ui.is_pressed(:right) { debrief.go_by(1) }
+  if ui.is_pressed(:left) { debrief.go_by(-1) }
+  if ui.is_pressed(:down) { debrief.go_by(10) }
+  if ui.is_pressed(:up) { debrief.go_by(-10) }
+  if ui.is_pressed(:tab) { debrief.switch_shift() }
+  if ui.is_pressed(:escape) { app.page = :results(debrief.hers) }
+}
+
 table keys_on(page: Page) -> List<(Str, Str)> {
   :menu       => [("123", "start a shift"), ("q", "quit")]
   :playing    => [("1234", "park"), ("asdf", "release"), ("Space", "wait"), ("v", "overview"), ("?", "help"), ("q", "quit")]
   :overview   => [("Esc or v", "back to the shift"), ("q", "quit")]
   :help       => [("Esc", "back to the shift")]
   :leaving    => [("y", "yes, quit"), ("n", "no, keep playing"), ("m", "menu")]
-  :results(_) => [("r", "replay this shift"), ("m", "menu, for a new one"), ("q", "quit")]
+  :results(_) => [("g", "debrief"), ("r", "replay this shift"), ("m", "menu, for a new one"), ("q", "quit")]
+  :debrief(_) => [("←→", "turn"), ("↑↓", "ten"), ("Tab", "swap"), ("Esc", "back"), ("q", "quit")]
 }
 
 fn picture(app: App) -> Frame {
@@ -117,21 +135,30 @@ fn picture(app: App) -> Frame {
   draw_header(edit frame, app)
   match app.page {
     :menu => menu_view.draw_menu(edit frame, app.seed)
-    :playing => draw_shift(edit frame, app, app.refusal.map(refusal => explain(refusal)) else "")
+    :playing =>
+      draw_shift(edit frame, app.shift, app.refusal.map(refusal => explain(refusal)) else "")
     :overview => draw_overview(edit frame, app)
     :help => menu_view.draw_help(edit frame)
-    :leaving => draw_shift(edit frame, app, question)
+    :leaving => draw_shift(edit frame, app.shift, question)
     :results(hers) => results_view.draw(edit frame, app, hers.score())
+    :debrief(debrief) => draw_debrief(edit frame, debrief)
   }
 
-  frame.put_row(1, look.rows - 1, look.key_help(keys_on(app.page)))
+  // The debrief has so many keys that they only fit closer together.
+  gap = if app.page is :debrief(_) { 2 } else { 3 }
+  frame.put_row(1, look.rows - 1, look.key_help(keys_on(app.page), gap))
   frame
 }
 
-fn draw_shift(edit frame: Frame, app: App, message: Str) {
-  board_view.draw(edit frame, 1, app.shift)
-  hall_view.draw(edit frame, 14, app.shift)
+fn draw_shift(edit frame: Frame, shift: Shift, message: Str) {
+  board_view.draw(edit frame, 1, shift)
+  hall_view.draw(edit frame, hall_row, shift)
   frame.put(1, message_row, message, look.bad)
+}
+
+fn draw_debrief(edit frame: Frame, debrief: Debrief) {
+  draw_shift(edit frame, debrief.moment(), "")
+  debrief_view.draw_progress(edit frame, hall_row - 1, debrief)
 }
 
 // The largest shift needs every row, so there's none for a message.
@@ -151,12 +178,22 @@ fn explain(refusal: Refusal) -> Text {
 }
 
 fn draw_header(edit frame: Frame, app: App) {
-  if app.page is :menu {
-    return frame.put(0, 0, title.pad_end(look.columns), look.sign)
+  line = match app.page {
+    :menu => " {title}".pad_end(look.columns)
+    :playing | :overview | :help | :leaving | :results(_) => top_line(title, app.level, app.shift)
+    :debrief(debrief) => top_line(debrief_title(debrief), app.level, debrief.moment())
   }
 
-  hall = app.shift.hall
-  heading = "{title}  {look.clock(app.shift.now)}  {app.level.title}"
-  score = "Loaded {hall.loaded.size}   Missed {hall.missed.size}   To go {app.shift.bags_to_go()} "
-  frame.put(0, 0, heading + score.pad_start(look.columns - heading.size), look.sign)
+  frame.put(0, 0, line, look.sign)
+}
+
+fn debrief_title(debrief: Debrief) -> Text {
+  if debrief.shows_hers { "DEBRIEF: {rival.name}'s shift" } else { "DEBRIEF: your shift" }
+}
+
+fn top_line(name: Str, level: Level, shift: Shift) -> Text {
+  hall = shift.hall
+  heading = " {name}  {look.clock(shift.now)}  {level.title}"
+  score = "Loaded {hall.loaded.size}   Missed {hall.missed.size}   To go {shift.bags_to_go()} "
+  heading + score.pad_start(look.columns - heading.size)
 }

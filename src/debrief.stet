@@ -1,0 +1,28 @@
+// A look back at the player's shift and Marijke's, one turn at a time.
+import ./flight { Turn }
+import ./history { History }
+import ./shift { Shift }
+
+pub type Debrief {
+  pub readonly mine: History,
+  pub readonly hers: History,
+  // This can be past the end of the shorter shift.
+  pub readonly turn: Turn = 0,
+  pub readonly shows_hers: Bool = false,
+}
+
+pub fn Debrief.new(take mine: History, take hers: History) -> Debrief { Debrief { mine, hers } }
+
+fn Debrief.shown(self) -> read History {
+  if @shows_hers { @hers } else { @mine }
+}
+
+// The shift that's shown, as it stood on this turn.
+pub fn Debrief.moment(self) -> read Shift { @shown().at(@turn) }
+
+// Stops at the first turn, and at the end of the longer shift.
+pub fn Debrief.go_by(edit self, turns: Int) {
+  @turn = (@turn + turns).clamp(0, max(@mine.steps.size, @hers.steps.size))
+}
+
+pub fn Debrief.switch_shift(edit self) { @shows_hers = not @shows_hers }

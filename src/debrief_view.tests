@@ -1,0 +1,109 @@
+// These tests use the debrief as a player would, by its keys and its screen.
+import extra/term_ui as ui
+import ./app { App }
+import ./view
+
+const up = "\x1b[A"
+const down = "\x1b[B"
+const right = "\x1b[C"
+const left = "\x1b[D"
+const tab = "\t"
+const escape = "\x1b"
+
+type Game { app: App, session: ui.Session }
+
+fn Game.new(seed: u64) -> Game {
+  Game { app: App.new(seed), session: ui.Session.new((80, 24)) }
+}
+
+// Types the keys, and returns the text on the screen after them.
+fn Game.press(edit self, keys: Str) -> Text {
+  @session.send_keys(keys)
+  @session.render((edit provider) => with ui.View = edit provider { view.show(edit @app) }).text()
+}
+
+// The results of a Quiet Tuesday in which two moves are refused, and two bags are parked.
+fn short_shift() -> Game {
+  var game = Game.new(1)
+  screen = game.press("1a111" + " ".repeat(56))
+  expect screen.contains("09:50") and screen.contains("You loaded 0 of 27 bags.")
+  game
+}
+
+fn top(screen: Str) -> Text { screen.lines()[0].trim() }
+
+fn is_mine_at(screen: Str, time: Str) -> Bool {
+  top(screen).starts_with("DEBRIEF: your shift  {time}")
+}
+
+fn is_hers_at(screen: Str, time: Str) -> Bool {
+  top(screen).starts_with("DEBRIEF: Marijke's shift  {time}")
+}
+
+test "the debrief opens at my first turn, and shows no delay before it was announced" {
+  var game = short_shift()
+  first = game.press("g")
+  expect is_mine_at(first, "05:00") and first.contains("Loaded: you 0, Marijke 0.")
+  expect game.press(left) == first and game.press(up) == first
+
+  third = game.press(right.repeat(3))
+  expect is_mine_at(third, "05:15") and third.contains("·    LIS↺  LIS↺ ►a")
+  expect not third.contains("DELAY")
+  expect game.press(right.repeat(2)).contains("LIS  Lisbon    DELAY in 3")
+}
+
+test "Tab keeps the turn, even past the end of her shift" {
+  var game = short_shift()
+  screen = game.press("g" + down.repeat(3) + tab)
+  expect is_hers_at(screen, "07:30") and screen.contains("Loaded: you 0, Marijke 9.")
+  expect screen.contains("Sorter ◄─ KRK✓─ KRK✓─ GVA↺──")
+
+  end = game.press(down.repeat(3))
+  expect is_hers_at(end, "09:20") and top(end).ends_with("Loaded 27   Missed 0   To go 0")
+  expect is_mine_at(game.press(tab), "09:50") and is_mine_at(game.press(right), "09:50")
+  expect is_mine_at(game.press(up), "09:00")
+}
+
+test "the debrief goes on to the end of her shift if mine was the shorter" {
+  var game = short_shift()
+  _ = game.press("g")
+  :debrief(debrief) = game.app.page else panic("there's no debrief")
+  game.app.page = :debrief(Debrief.new(debrief.hers, debrief.mine))
+  expect is_mine_at(game.press(down.repeat(9)), "09:20")
+  expect is_hers_at(game.press(tab), "09:50") and is_hers_at(game.press(left), "09:45")
+}
+
+test "Esc goes back to the results as they were, and g starts again from my first turn" {
+  var game = short_shift()
+  before = copy game.app
+  results = game.press("")
+  expect results.lines()[23].trim()
+    == "g debrief   r replay this shift   m menu, for a new one   q quit"
+  first = game.press("g")
+  expect game.press(down + tab + escape) == results and game.app == before
+  expect game.press("g") == first
+}
+
+test "the debrief ignores moves, keeps its place on a small terminal, and quits at once" {
+  var game = short_shift()
+  screen = game.press("g" + down)
+  expect is_mine_at(screen, "05:50") and game.press(" 1234asdfrmgy?") == screen
+
+  game.session.resize((60, 20))
+  expect game.press(right + "\r" + tab + "xv" + escape).contains("needs 80 columns")
+  if each(true, false) {
+    game.session.resize((80, 24))
+    expect game.press("") == screen
+  }
+
+  expect not game.session.has_quit()
+  _ = game.press("q")
+  expect game.session.has_quit()
+}
+
+test "there's no debrief while a shift is under way, or on the menu" {
+  var game = Game.new(1)
+  screen = game.press(each("1     ", "1     v", "1     ?", "1     q", ""))
+  before = copy game.app
+  expect game.press("gx" + tab + "\r" + left) == screen and game.app == before
+}
