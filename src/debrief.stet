@@ -1,7 +1,7 @@
 // A look back at the player's shift and Marijke's, one turn at a time.
 import ./flight { Turn }
 import ./history { History }
-import ./shift { Shift }
+import ./shift { Move, Shift }
 
 pub type Debrief {
   pub readonly mine: History,
@@ -19,6 +19,8 @@ fn Debrief.shown(self) -> read History {
 
 // The shift that's shown, as it stood on this turn.
 pub fn Debrief.moment(self) -> read Shift { @shown().at(@turn) }
+
+pub fn Debrief.next_move(self) -> Move? { @shown().move_at(@turn) }
 
 // Stops at the first turn, and at the end of the longer shift.
 pub fn Debrief.go_by(edit self, turns: Int) {

@@ -3,6 +3,7 @@ import extra/tui { Frame, Run }
 import ./debrief { Debrief }
 import ./look
 import ./rival
+import ./shift { Move, Shift }
 
 pub fn draw_progress(edit frame: Frame, row: Int, debrief: Debrief) {
   mine = debrief.mine.at(debrief.turn).hall.loaded.size
@@ -10,4 +11,27 @@ pub fn draw_progress(edit frame: Frame, row: Int, debrief: Debrief) {
   frame.put_row(1, row, [
     Run { text: "Loaded: you {mine}, {rival.name} {hers}.", style: look.strong },
   ])
+}
+
+pub fn draw_move(edit frame: Frame, row: Int, debrief: Debrief) {
+  frame.put(1, row, move_story(debrief), look.plain)
+}
+
+fn move_story(debrief: Debrief) -> Text {
+  move = debrief.next_move() else return "The shift has ended."
+  shift = debrief.moment()
+  if debrief.shows_hers { return "{rival.name} {describe(move, shift)}." }
+
+  advice = rival.choose(shift)
+  instead = if advice == move { "done the same" } else { describe(advice, shift) }
+  "You {describe(move, shift)}. {rival.name} would have {instead}."
+}
+
+fn describe(move: Move, shift: Shift) -> Text {
+  match move {
+    :park(lane) =>
+      "parked {shift.flights[shift.hall.waiting[0].flight].city.code} in lane {lane + 1}"
+    :release(lane) => "released lane {lane + 1}"
+    :wait => "waited"
+  }
 }

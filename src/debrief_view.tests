@@ -1,6 +1,9 @@
 // These tests use the debrief as a player would, by its keys and its screen.
+import random
 import extra/term_ui as ui
 import ./app { App }
+import ./hall_view { park_keys, release_keys }
+import ./timetable { Level }
 import ./view
 
 const up = "\x1b[A"
@@ -106,4 +109,90 @@ test "there's no debrief while a shift is under way, or on the menu" {
   screen = game.press(each("1     ", "1     v", "1     ?", "1     q", ""))
   before = copy game.app
   expect game.press("gx" + tab + "\r" + left) == screen and game.app == before
+}
+
+fn move_row(screen: Str) -> Text { screen.lines()[22].trim() }
+
+test "the debrief tells the move that was made next, and what Marijke would have done" {
+  var game = short_shift()
+  (keys, story) = each(
+    ("", "You parked LIS in lane 1. Marijke would have done the same."),
+    (right.repeat(3), "You waited. Marijke would have parked BON in lane 2."),
+    (down.repeat(2) + right.repeat(2), "You waited. Marijke would have released lane 1."),
+    (down.repeat(3) + tab, "Marijke released lane 4."),
+    (down.repeat(6), "The shift has ended."),
+    (down.repeat(6) + tab, "The shift has ended."),
+  )
+
+  expect move_row(game.press("g" + keys)) == story
+}
+
+fn key_for(move: Move) -> Text {
+  match move {
+    :park(lane) => "{park_keys[lane]}"
+    :release(lane) => "{release_keys[lane]}"
+    :wait => " "
+  }
+}
+
+// A turn of a shift as the player saw it, and the move that was then made.
+data Seen { shift: Shift, screen: Text, move: Move }
+
+// Plays to the end with random keys, of which many are refused. Drawing every turn would be slow,
+// so this looks at only some of them, and returns those.
+fn Game.play_at_random(edit self, seed: u64) -> List<Seen> {
+  var rng = random.new(seed), seen = List<Seen>()
+  while @app.page is :playing {
+    lane = rng.below(4)
+    move = [Move.park(lane), :park(lane), :park(lane), :release(lane), :wait][rng.below(5)]
+    if rng.below(10) > 0 {
+      @app.play(move)
+      continue
+    }
+
+    screen = @press("")
+    turn = Seen { shift: @app.shift, screen, move }
+    _ = @press(key_for(move))
+    if @app.shift.now > turn.shift.now { seen.push(turn) }
+  }
+
+  seen
+}
+
+fn keys_to(turn: Int) -> Text { down.repeat(turn / 10) + right.repeat(turn % 10) }
+
+// All that a screen shows of a shift: the time, the level, the score, the board and the hall.
+fn shift_on(screen: Str) -> List<Text> {
+  lines = screen.lines().map(line => Text(line))
+  [lines[0].words().list().last_items(10).join(" ")] + lines[1..13] + lines[14..22]
+}
+
+test "the debrief shows each turn as I saw it, and ends on the results' scores" (
+  level: Level,
+  seed: u64,
+) {
+  set_time_limit(120s)
+  var game = Game.new(seed)
+  game.app.start(level)
+  seen = game.play_at_random(seed)
+  results = game.press("")
+  before = copy game.app
+
+  for turn in seen {
+    screen = game.press("g" + keys_to(turn.shift.now))
+    expect shift_on(screen) == shift_on(turn.screen)
+    advice = rival.choose(turn.shift)
+    instead = if advice == turn.move { "done the same" } else { describe(advice, turn.shift) }
+    expect move_row(screen)
+      == "You {describe(turn.move, turn.shift)}. Marijke would have {instead}."
+    expect game.press(escape) == results
+  }
+
+  mine = game.app.shift.hall.loaded.size
+  hers = rival.work(timetable.plan(level, seed)).score()
+  expect results.contains("You loaded {mine} of") and results.contains("and loaded {hers}.")
+  end = game.press("g" + down.repeat(12))
+  expect end.contains("Loaded: you {mine}, Marijke {hers}.") and top(end).contains("Loaded {mine} ")
+  expect top(game.press(tab)).contains("Loaded {hers} ")
+  expect game.press(escape) == results and game.app == before
 }

@@ -14,4 +14,7 @@ pub fn History.at(self, turn: Turn) -> read Shift {
   if turn < @steps.size { @steps[turn].shift } else { @end }
 }
 
+// The move that was made on this turn, or none if the shift had ended.
+pub fn History.move_at(self, turn: Turn) -> Move? { @steps.get(turn)?.move }
+
 pub fn History.score(self) -> Size { @end.hall.loaded.size }

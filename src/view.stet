@@ -159,6 +159,7 @@ fn draw_shift(edit frame: Frame, shift: Shift, message: Str) {
 fn draw_debrief(edit frame: Frame, debrief: Debrief) {
   draw_shift(edit frame, debrief.moment(), "")
   debrief_view.draw_progress(edit frame, hall_row - 1, debrief)
+  debrief_view.draw_move(edit frame, message_row, debrief)
 }
 
 // The largest shift needs every row, so there's none for a message.
