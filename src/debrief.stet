@@ -3,12 +3,16 @@ import ./flight { Turn }
 import ./history { History }
 import ./shift { Move, Shift }
 
+pub type Obstacle = no_more_misses
+
 pub type Debrief {
   pub readonly mine: History,
   pub readonly hers: History,
   // This can be past the end of the shorter shift.
   pub readonly turn: Turn = 0,
   pub readonly shows_hers: Bool = false,
+  // Why the last key did nothing, if it needs saying.
+  pub readonly obstacle: Obstacle? = none,
 }
 
 pub fn Debrief.new(take mine: History, take hers: History) -> Debrief { Debrief { mine, hers } }
@@ -25,6 +29,19 @@ pub fn Debrief.next_move(self) -> Move? { @shown().move_at(@turn) }
 // Stops at the first turn, and at the end of the longer shift.
 pub fn Debrief.go_by(edit self, turns: Int) {
   @turn = (@turn + turns).clamp(0, max(@mine.steps.size, @hers.steps.size))
+  @obstacle = none
 }
 
-pub fn Debrief.switch_shift(edit self) { @shows_hers = not @shows_hers }
+pub fn Debrief.switch_shift(edit self) {
+  @shows_hers = not @shows_hers
+  @obstacle = none
+}
+
+// Goes to the next turn of the shown shift on which a flight closed without all of its bags.
+pub fn Debrief.go_to_next_miss(edit self) {
+  for turn in @turn + 1..=@shown().steps.size {
+    if not @shown().at(turn).closed_short().is_empty() { return @go_by(turn - @turn) }
+  }
+
+  @obstacle = :no_more_misses
+}

@@ -8,9 +8,21 @@ import ./shift { Move, Shift }
 pub fn draw_progress(edit frame: Frame, row: Int, debrief: Debrief) {
   mine = debrief.mine.at(debrief.turn).hall.loaded.size
   hers = debrief.hers.at(debrief.turn).hall.loaded.size
-  frame.put_row(1, row, [
-    Run { text: "Loaded: you {mine}, {rival.name} {hers}.", style: look.strong },
-  ])
+  var runs: List<Run> = [
+    Run { text: "Loaded: you {mine}, {rival.name} {hers}. ", style: look.strong },
+  ]
+  if left_behind(debrief.moment()) is some(text) { runs.push(Run { text, style: look.bad }) }
+  if debrief.obstacle is :no_more_misses {
+    runs.push(Run { text: "No more misses.", style: look.warning })
+  }
+
+  frame.put_row(1, row, runs)
+}
+
+fn left_behind(shift: Shift) -> Text? {
+  flights =
+    shift.closed_short().map(at => "{shift.flights[at].city.code} left {shift.not_loaded(at)}")
+  if flights.is_empty() { none } else { "{flights.join(" and ")} behind. " }
 }
 
 pub fn draw_move(edit frame: Frame, row: Int, debrief: Debrief) {

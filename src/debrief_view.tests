@@ -196,3 +196,79 @@ test "the debrief shows each turn as I saw it, and ends on the results' scores" 
   expect top(game.press(tab)).contains("Loaded {hers} ")
   expect game.press(escape) == results and game.app == before
 }
+
+fn progress_row(screen: Str) -> Text { screen.lines()[13].trim() }
+
+test "x goes to each flight that left bags behind, counting those still in a lane" {
+  var game = short_shift()
+  first = game.press("gx")
+  expect is_mine_at(first, "07:20") and progress_row(first).ends_with(". IST left 3 behind.")
+
+  second = game.press("x")
+  expect is_mine_at(second, "07:35") and progress_row(second).ends_with(". LIS left 4 behind.")
+  expect second.contains("LIS✗  LIS✗ ►a") and top(second).contains("Missed 5 ")
+
+  last = game.press("xxxxx")
+  expect is_mine_at(last, "09:50") and move_row(last) == "The shift has ended."
+  expect progress_row(last) == "Loaded: you 0, Marijke 27. FAO left 3 behind."
+
+  stuck = game.press("x")
+  expect progress_row(stuck) == "Loaded: you 0, Marijke 27. FAO left 3 behind. No more misses."
+  expect shift_on(stuck) == shift_on(last) and game.press(each(left + right, tab + tab)) == last
+}
+
+test "x looks in the shift that's shown" {
+  var game = short_shift()
+  screen = game.press("g" + down.repeat(3) + tab + "x")
+  expect is_hers_at(screen, "07:30")
+  expect progress_row(screen) == "Loaded: you 0, Marijke 9. No more misses."
+  expect is_mine_at(game.press(tab + "x"), "07:35")
+}
+
+test "two flights that close together are both named, however I got to their turn" {
+  var game = Game.new(5)
+  results = game.press("3" + " ".repeat(99))
+  screen = game.press("g" + "x".repeat(7))
+  expect is_mine_at(screen, "10:55")
+  expect progress_row(screen).ends_with(". DUB left 6 and OSL left 6 behind.")
+  expect not game.press(left).contains("behind") and game.press(right) == screen
+  expect game.press(escape) == results and results.contains("You loaded 0 of 61 bags.")
+}
+
+test "x stops at just the closings of the flights that missed bags, and names each one" (
+  level: Level,
+  seed: u64,
+) {
+  set_time_limit(120s)
+  var game = Game.new(seed)
+  game.app.start(level)
+  _ = game.play_at_random(seed)
+  shows_hers = seed % 2 == 0
+  end = if shows_hers { rival.work(timetable.plan(level, seed)).end } else { copy game.app.shift }
+  var screen = game.press(if shows_hers { "g" + tab } else { "g" })
+  for turn in 0..=end.now {
+    var named = List<Text>()
+    for at, flight in end.flights {
+      missed = end.hall.missed.count(bag => bag.flight == at)
+      if flight.window.closes == turn and missed > 0 {
+        named.push("{flight.city.code} left {missed}")
+      }
+    }
+
+    if named.is_empty() { continue }
+    screen = game.press("x")
+    expect top(screen).contains(look.clock(turn))
+    expect progress_row(screen).ends_with(". {named.join(" and ")} behind.")
+  }
+
+  expect progress_row(game.press("x")) == "{progress_row(screen)} No more misses."
+}
+
+// The row has no room for a third. A flight's delay can take it to the closing of the next flight,
+// if that's delayed too, or of the one after that, but never of both.
+test "no more than two flights ever close on the same turn" (level: Level, seed: u64) {
+  plan = timetable.plan(level, seed)
+  var closings = plan.departures.map(departure => departure.window.closes)
+  for delay in plan.delays { closings[delay.flight] += delay.turns }
+  expect closings.all(turn => closings.count(other => other == turn) <= 2)
+}

@@ -129,6 +129,20 @@ pub fn Shift.as_known(self) -> Shift {
 // How many bags are still to be loaded or missed, including those that haven't checked in.
 pub fn Shift.bags_to_go(self) -> Size { @arrivals.size + @hall.in_hand().size }
 
+// How many of a flight's bags haven't been loaded, wherever they are.
+pub fn Shift.not_loaded(self, flight: Size) -> Size {
+  @arrivals.count(arrival => arrival.flight == flight)
+    + @hall.in_hand().count(bag => bag.flight == flight)
+    + @hall.missed.count(bag => bag.flight == flight)
+}
+
+// The positions of the flights that closed on this turn without all of their bags.
+pub fn Shift.closed_short(self) -> List<Size> {
+  List
+    .filled_by(@flights.size, at => Size(at))
+    .filter(at => @flights[at].window.closes == @now and @not_loaded(at) > 0)
+}
+
 pub fn Shift.is_over(self) -> Bool { @arrivals.is_empty() and @hall.is_clear() }
 
 // Plays one turn: the player moves, the sorter takes a bag off the loop, and the clock moves on.

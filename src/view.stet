@@ -117,6 +117,7 @@ fn handle_debrief(edit app: App) {
   if ui.is_pressed(:down) { debrief.go_by(10) }
   if ui.is_pressed(:up) { debrief.go_by(-10) }
   if ui.is_pressed(:tab) { debrief.switch_shift() }
+  if ui.is_pressed(:char('x')) { debrief.go_to_next_miss() }
   if ui.is_pressed(:escape) { app.page = :results(debrief.hers) }
 }
 
@@ -127,7 +128,7 @@ table keys_on(page: Page) -> List<(Str, Str)> {
   :help       => [("Esc", "back to the shift")]
   :leaving    => [("y", "yes, quit"), ("n", "no, keep playing"), ("m", "menu")]
   :results(_) => [("g", "debrief"), ("r", "replay this shift"), ("m", "menu, for a new one"), ("q", "quit")]
-  :debrief(_) => [("←→", "turn"), ("↑↓", "ten"), ("Tab", "swap"), ("Esc", "back"), ("q", "quit")]
+  :debrief(_) => [("←→", "turn"), ("↑↓", "ten"), ("Tab", "swap"), ("x", "misses"), ("Esc", "back"), ("q", "quit")]
 }
 
 fn picture(app: App) -> Frame {
