@@ -14,6 +14,7 @@ pub type Page =
   | leaving  // Asks before a shift is abandoned.
   | results(hers: History)
   | debrief(Debrief)
+  | debrief_overview(Debrief)
 
 pub data App {
   level: Level,

@@ -136,7 +136,7 @@ fn key_for(move: Move) -> Text {
 }
 
 // A turn of a shift as the player saw it, and the move that was then made.
-data Seen { shift: Shift, screen: Text, move: Move }
+data Seen { shift: Shift, screen: Text, overview: Text, move: Move }
 
 // Plays to the end with random keys, of which many are refused. Drawing every turn would be slow,
 // so this looks at only some of them, and returns those.
@@ -150,8 +150,9 @@ fn Game.play_at_random(edit self, seed: u64) -> List<Seen> {
       continue
     }
 
-    screen = @press("")
-    turn = Seen { shift: @app.shift, screen, move }
+    overview = @press("v")
+    screen = @press("v")
+    turn = Seen { shift: @app.shift, screen, overview, move }
     _ = @press(key_for(move))
     if @app.shift.now > turn.shift.now { seen.push(turn) }
   }
@@ -181,6 +182,9 @@ test "the debrief shows each turn as I saw it, and ends on the results' scores" 
   for turn in seen {
     screen = game.press("g" + keys_to(turn.shift.now))
     expect shift_on(screen) == shift_on(turn.screen)
+    overview = game.press("v")
+    expect top(overview) == top(screen) and overview.lines()[1..23] == turn.overview.lines()[1..23]
+    expect game.press(escape) == screen
     advice = rival.choose(turn.shift)
     instead = if advice == turn.move { "done the same" } else { describe(advice, turn.shift) }
     expect move_row(screen)
@@ -271,4 +275,23 @@ test "no more than two flights ever close on the same turn" (level: Level, seed:
   var closings = plan.departures.map(departure => departure.window.closes)
   for delay in plan.delays { closings[delay.flight] += delay.turns }
   expect closings.all(turn => closings.count(other => other == turn) <= 2)
+}
+
+test "v opens the overview of the moment that's shown, and only Esc, v and q work there" {
+  var game = short_shift()
+  screen = game.press("g" + down.repeat(3) + tab)
+  overview = game.press("v")
+  expect is_hers_at(overview, "07:30")
+  expect overview.lines().any(line => line.words().list() == ["Waiting", "◄", "MAD"])
+  expect overview.lines()[23].trim() == "Esc or v back to the debrief   q quit"
+  expect game.press(" 1axrmg\r" + right + down + tab) == overview
+  expect game.press(each(escape, "v")) == screen
+}
+
+test "q quits at once from the debrief's overview, at any size" {
+  var game = short_shift()
+  _ = game.press("gv")
+  game.session.resize(each((80, 24), (60, 20)))
+  _ = game.press("q")
+  expect game.session.has_quit()
 }

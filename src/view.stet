@@ -42,7 +42,9 @@ fn small_terminal_text(page: Page) -> Text {
   "The game needs {look.columns} columns and {look.rows} rows. Press q to quit."
 }
 
-spec fn is_under_way(page: Page) -> Bool { page is not :menu | :results(_) | :debrief(_) }
+spec fn is_under_way(page: Page) -> Bool {
+  page is not :menu | :results(_) | :debrief(_) | :debrief_overview(_)
+}
 
 // The keys that work on a terminal of any size.
 fn handle_quitting(edit app: App) {
@@ -57,7 +59,9 @@ fn handle_quitting(edit app: App) {
   }
 
   match app.page {
-    :menu | :results(_) | :debrief(_) => if ui.is_pressed(:char('q')) { ui.quit() }
+    :menu | :results(_) | :debrief(_) | :debrief_overview(_) => if ui.is_pressed(:char('q')) {
+      ui.quit()
+    }
     :playing | :overview | :help => if ui.is_pressed(:char('q')) { app.page = :leaving }
     :leaving => {
       if ui.is_pressed(:char('y')) { ui.quit() }
@@ -92,6 +96,9 @@ fn handle_keys(edit app: App) {
       if ui.is_pressed(:char('m')) { app.move_on() }
     }
     :debrief(_) => handle_debrief(edit app)
+    :debrief_overview(debrief) => if ui.is_pressed(:escape) or ui.is_pressed(:char('v')) {
+      app.page = :debrief(debrief)
+    }
   }
 }
 
@@ -118,17 +125,22 @@ fn handle_debrief(edit app: App) {
   if ui.is_pressed(:up) { debrief.go_by(-10) }
   if ui.is_pressed(:tab) { debrief.switch_shift() }
   if ui.is_pressed(:char('x')) { debrief.go_to_next_miss() }
-  if ui.is_pressed(:escape) { app.page = :results(debrief.hers) }
+  if ui.is_pressed(:char('v')) {
+    app.page = :debrief_overview(debrief)
+  } else if ui.is_pressed(:escape) {
+    app.page = :results(debrief.hers)
+  }
 }
 
 table keys_on(page: Page) -> List<(Str, Str)> {
-  :menu       => [("123", "start a shift"), ("q", "quit")]
-  :playing    => [("1234", "park"), ("asdf", "release"), ("Space", "wait"), ("v", "overview"), ("?", "help"), ("q", "quit")]
-  :overview   => [("Esc or v", "back to the shift"), ("q", "quit")]
-  :help       => [("Esc", "back to the shift")]
-  :leaving    => [("y", "yes, quit"), ("n", "no, keep playing"), ("m", "menu")]
-  :results(_) => [("g", "debrief"), ("r", "replay this shift"), ("m", "menu, for a new one"), ("q", "quit")]
-  :debrief(_) => [("←→", "turn"), ("↑↓", "ten"), ("Tab", "swap"), ("x", "misses"), ("Esc", "back"), ("q", "quit")]
+  :menu                => [("123", "start a shift"), ("q", "quit")]
+  :playing             => [("1234", "park"), ("asdf", "release"), ("Space", "wait"), ("v", "overview"), ("?", "help"), ("q", "quit")]
+  :overview            => [("Esc or v", "back to the shift"), ("q", "quit")]
+  :help                => [("Esc", "back to the shift")]
+  :leaving             => [("y", "yes, quit"), ("n", "no, keep playing"), ("m", "menu")]
+  :results(_)          => [("g", "debrief"), ("r", "replay this shift"), ("m", "menu, for a new one"), ("q", "quit")]
+  :debrief(_)          => [("←→", "turn"), ("↑↓", "ten"), ("Tab", "swap"), ("x", "misses"), ("v", "overview"), ("Esc", "back"), ("q", "quit")]
+  :debrief_overview(_) => [("Esc or v", "back to the debrief"), ("q", "quit")]
 }
 
 fn picture(app: App) -> Frame {
@@ -138,11 +150,12 @@ fn picture(app: App) -> Frame {
     :menu => menu_view.draw_menu(edit frame, app.seed)
     :playing =>
       draw_shift(edit frame, app.shift, app.refusal.map(refusal => explain(refusal)) else "")
-    :overview => draw_overview(edit frame, app)
+    :overview => draw_overview(edit frame, app.shift)
     :help => menu_view.draw_help(edit frame)
     :leaving => draw_shift(edit frame, app.shift, question)
     :results(hers) => results_view.draw(edit frame, app, hers.score())
     :debrief(debrief) => draw_debrief(edit frame, debrief)
+    :debrief_overview(debrief) => draw_overview(edit frame, debrief.moment())
   }
 
   // The debrief has so many keys that they only fit closer together.
@@ -164,10 +177,10 @@ fn draw_debrief(edit frame: Frame, debrief: Debrief) {
 }
 
 // The largest shift needs every row, so there's none for a message.
-fn draw_overview(edit frame: Frame, app: App) {
-  flights = app.shift.flights.size
-  board_view.draw(edit frame, 1, app.shift, slots: flights)
-  hall_view.draw_whole_belts(edit frame, 3 + flights, app.shift)
+fn draw_overview(edit frame: Frame, shift: Shift) {
+  flights = shift.flights.size
+  board_view.draw(edit frame, 1, shift, slots: flights)
+  hall_view.draw_whole_belts(edit frame, 3 + flights, shift)
 }
 
 fn explain(refusal: Refusal) -> Text {
@@ -183,7 +196,8 @@ fn draw_header(edit frame: Frame, app: App) {
   line = match app.page {
     :menu => " {title}".pad_end(look.columns)
     :playing | :overview | :help | :leaving | :results(_) => top_line(title, app.level, app.shift)
-    :debrief(debrief) => top_line(debrief_title(debrief), app.level, debrief.moment())
+    :debrief(debrief) | :debrief_overview(debrief) =>
+      top_line(debrief_title(debrief), app.level, debrief.moment())
   }
 
   frame.put(0, 0, line, look.sign)
