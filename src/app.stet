@@ -22,6 +22,8 @@ pub data App {
   shift: Shift,
   // The turns that led up to `shift`.
   steps: List<Step> = [],
+  // The score of the first try, if this shift is practice.
+  first_try: Size? = none,
   page: Page = :playing,
   // Why the last move was refused, if it was.
   refusal: Refusal? = none,
@@ -55,4 +57,15 @@ pub fn App.play(edit self, move: Move) {
 // The page of a debrief at the first turn, once the shift is over.
 pub fn App.debrief_page(self, hers: History) -> Page {
   :debrief(Debrief.new(History { steps: @steps, end: @shift }, hers))
+}
+
+// Plays on from the debrief's turn as practice, or has the debrief say why that can't be done.
+pub fn App.take_over(edit self) {
+  :debrief(debrief) = edit @page else return
+  if not debrief.ask_to_take_over() { return }
+
+  @first_try = @first_try else debrief.mine.score()
+  @shift = debrief.mine.at(debrief.turn)
+  @steps = debrief.mine.steps[..debrief.turn]
+  @page = :playing
 }

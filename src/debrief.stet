@@ -3,7 +3,7 @@ import ./flight { Turn }
 import ./history { History }
 import ./shift { Move, Shift }
 
-pub type Obstacle = no_more_misses
+pub type Obstacle = no_more_misses | her_shift | shift_ended
 
 pub type Debrief {
   pub readonly mine: History,
@@ -44,4 +44,17 @@ pub fn Debrief.go_to_next_miss(edit self) {
   }
 
   @obstacle = :no_more_misses
+}
+
+// Returns whether the player may play on from here, and if not, notes why.
+pub fn Debrief.ask_to_take_over(edit self) -> Bool {
+  @obstacle = if @shows_hers {
+    :her_shift
+  } else if @turn >= @mine.steps.size {
+    :shift_ended
+  } else {
+    none
+  }
+
+  @obstacle is none
 }

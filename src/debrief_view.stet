@@ -1,6 +1,6 @@
 // Draws what the debrief says about a turn, in the two rows that a shift leaves free.
 import extra/tui { Frame, Run }
-import ./debrief { Debrief }
+import ./debrief { Debrief, Obstacle }
 import ./look
 import ./rival
 import ./shift { Move, Shift }
@@ -26,7 +26,16 @@ fn left_behind(shift: Shift) -> Text? {
 }
 
 pub fn draw_move(edit frame: Frame, row: Int, debrief: Debrief) {
-  frame.put(1, row, move_story(debrief), look.plain)
+  frame.put_row(1, row, [
+    Run { text: "{move_story(debrief)} " },
+    Run { text: why_not_take_over(debrief.obstacle), style: look.warning },
+  ])
+}
+
+table why_not_take_over(obstacle: Obstacle?) -> Str {
+  :her_shift              => "You can only take over your own shift."
+  :shift_ended            => "You can only take over at an earlier turn."
+  :no_more_misses or none => ""
 }
 
 fn move_story(debrief: Debrief) -> Text {

@@ -11,6 +11,7 @@ const down = "\x1b[B"
 const right = "\x1b[C"
 const left = "\x1b[D"
 const tab = "\t"
+const enter = "\r"
 const escape = "\x1b"
 
 type Game { app: App, session: ui.Session }
@@ -93,7 +94,7 @@ test "the debrief ignores moves, keeps its place on a small terminal, and quits 
   expect is_mine_at(screen, "05:50") and game.press(" 1234asdfrmgy?") == screen
 
   game.session.resize((60, 20))
-  expect game.press(right + "\r" + tab + "xv" + escape).contains("needs 80 columns")
+  expect game.press(right + enter + tab + "xv" + escape).contains("needs 80 columns")
   if each(true, false) {
     game.session.resize((80, 24))
     expect game.press("") == screen
@@ -108,7 +109,7 @@ test "there's no debrief while a shift is under way, or on the menu" {
   var game = Game.new(1)
   screen = game.press(each("1     ", "1     v", "1     ?", "1     q", ""))
   before = copy game.app
-  expect game.press("gx" + tab + "\r" + left) == screen and game.app == before
+  expect game.press("gx" + tab + enter + left) == screen and game.app == before
 }
 
 fn move_row(screen: Str) -> Text { screen.lines()[22].trim() }
@@ -284,7 +285,7 @@ test "v opens the overview of the moment that's shown, and only Esc, v and q wor
   expect is_hers_at(overview, "07:30")
   expect overview.lines().any(line => line.words().list() == ["Waiting", "◄", "MAD"])
   expect overview.lines()[23].trim() == "Esc or v back to the debrief   q quit"
-  expect game.press(" 1axrmg\r" + right + down + tab) == overview
+  expect game.press(" 1axrmg" + enter + right + down + tab) == overview
   expect game.press(each(escape, "v")) == screen
 }
 
@@ -294,4 +295,131 @@ test "q quits at once from the debrief's overview, at any size" {
   game.session.resize(each((80, 24), (60, 20)))
   _ = game.press("q")
   expect game.session.has_quit()
+}
+
+test "the debrief names all of its keys" {
+  var game = short_shift()
+  expect game.press("g").lines()[23].trim()
+    == "←→ turn  ↑↓ ten  Tab swap  x misses  v overview  Enter play  Esc back  q quit"
+}
+
+test "in her shift, or where mine has ended, Enter only says why I can't take over" {
+  var game = short_shift()
+  (keys, story) = each(
+    (down.repeat(3) + tab, "Marijke released lane 4. You can only take over your own shift."),
+    (down.repeat(6) + tab, "The shift has ended. You can only take over your own shift."),
+    ("x".repeat(7), "The shift has ended. You can only take over at an earlier turn."),
+  )
+
+  results = copy game.app
+  before = game.press("g" + keys)
+  screen = game.press("x" + enter)
+  expect move_row(screen) == story and screen.lines()[..22] == before.lines()[..22]
+  expect game.press(left + right) == before
+  _ = game.press(escape)
+  expect game.app == results
+}
+
+// The short shift, just after taking over at 06:50.
+fn practice() -> Game {
+  var game = short_shift()
+  _ = game.press("g" + down.repeat(2) + right.repeat(2) + enter)
+  game
+}
+
+// The lines of the results that are above the flights.
+fn report(screen: Str) -> List<Text> {
+  screen.lines()[1..9].filter(line => not line.is_blank()).map(line => Text(line.trim()))
+}
+
+test "Enter plays on as practice, whose results give three scores and no verdict" {
+  var game = practice()
+  screen = game.press("")
+  expect top(screen).starts_with("PRACTICE  06:50") and screen.contains("LIS✓  LIS✓ ►a")
+
+  results = game.press("a" + " ".repeat(35))
+  expect top(results).starts_with("PRACTICE")
+    and report(results) == [
+      "Your practice on shift 1 is over.",
+      "You loaded 2 of 27 bags.",
+      "Marijke worked the same shift, and loaded 27.",
+      "On your first try, you loaded 0.",
+    ]
+
+  debrief = game.press("gxx")
+  expect top(debrief).starts_with("DEBRIEF: your practice  07:35")
+  expect progress_row(debrief).ends_with(". LIS left 2 behind.")
+}
+
+test "more practice keeps the first try's score, until r starts a new first try" {
+  var game = practice()
+  again = game.press("a" + " ".repeat(35) + "g" + enter + " ".repeat(58))
+  expect again.contains("Your practice") and again.contains("You loaded 0 of 27 bags.")
+  expect again.contains("On your first try, you loaded 0.")
+
+  ordinary = game.press("r" + " ".repeat(58))
+  expect ordinary.contains("The lost luggage desk would like a word.")
+  expect not ordinary.lower_ascii().contains("practice") and not ordinary.contains("first try")
+
+  _ = game.press("r11" + " ".repeat(20) + "a" + " ".repeat(35))
+  expect game.press("g" + enter + " ".repeat(58)).contains("On your first try, you loaded 2.")
+}
+
+test "practice is a shift like any other, and says what it is on every page" {
+  var game = practice()
+  screen = game.press("")
+  expect game.press("gx" + tab + enter + left) == screen
+  expect top(game.press(each("v", "?", "d"))).starts_with("PRACTICE  06:50")
+  question = game.press("q")
+  expect top(question).starts_with("PRACTICE") and move_row(question) == "Abandon this shift?"
+  expect not game.session.has_quit()
+  expect top(game.press("m1")).starts_with("EARLY BAG LANES  05:00")
+}
+
+test "even a perfect practice gets no verdict" {
+  var game = short_shift()
+  _ = game.press("g" + enter)
+  while game.app.page is :playing { game.app.play(rival.choose(game.app.shift)) }
+  expect report(game.press(""))[1..] == [
+    "You loaded 27 of 27 bags.",
+    "Marijke worked the same shift, and loaded 27.",
+    "On your first try, you loaded 0.",
+  ]
+}
+
+test "after any practice, the same moves end a shift as they did, and the first try stands" (
+  level: Level,
+  seed: u64,
+) {
+  set_time_limit(120s)
+  var game = Game.new(seed), rng = random.new(seed)
+  game.app.start(level)
+  _ = game.play_at_random(seed)
+  first_try = game.app.shift.hall.loaded.size
+  for _ in 0..2 {
+    before = copy game.app
+    turn = rng.below(before.steps.size)
+    shown = game.press("g" + keys_to(turn))
+    expect shift_on(game.press(enter)) == shift_on(shown)
+    for step in before.steps[turn..] { game.app.play(step.move) }
+    expect game.app == App { ..before, first_try }
+
+    // Other moves replace the later ones, and the earlier ones stand.
+    _ = game.press("g" + keys_to(turn) + enter)
+    _ = game.play_at_random(u64(rng.below(1000)))
+    expect game.app.steps[..turn] == before.steps[..turn]
+    expect game.press("").contains("On your first try, you loaded {first_try}.")
+    expect_replays(game.app)
+  }
+}
+
+// Playing the recorded moves from the start has to pass through each recorded turn.
+fn expect_replays(app: App) {
+  var shift = Shift.new(timetable.plan(app.level, app.seed))
+  for step in app.steps {
+    expect step.shift.value == shift
+    shift.play(step.move)
+  }
+
+  expect shift == app.shift
 }

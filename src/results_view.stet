@@ -9,10 +9,16 @@ const left = 16
 pub fn draw(edit frame: Frame, app: App, rival_score: Size) {
   hall = app.shift.hall
   score = hall.loaded.size
-  frame.put(left, 2, "Shift {app.seed} is over.", look.faint)
+  if app.first_try is some(first_try) {
+    frame.put(left, 2, "Your practice on shift {app.seed} is over.", look.faint)
+    frame.put(left, 7, "On your first try, you loaded {first_try}.", look.warning)
+  } else {
+    frame.put(left, 2, "Shift {app.seed} is over.", look.faint)
+    frame.put(left, 7, verdict(score, rival_score, hall.checked_in), look.warning)
+  }
+
   frame.put(left, 4, "You loaded {score} of {hall.checked_in} bags.", look.strong)
   frame.put(left, 5, "{rival.name} worked the same shift, and loaded {rival_score}.", look.plain)
-  frame.put(left, 7, verdict(score, rival_score, hall.checked_in), look.warning)
 
   for at, flight in app.shift.flights {
     loaded = hall.loaded.count(bag => bag.flight == at)

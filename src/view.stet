@@ -129,6 +129,8 @@ fn handle_debrief(edit app: App) {
     app.page = :debrief_overview(debrief)
   } else if ui.is_pressed(:escape) {
     app.page = :results(debrief.hers)
+  } else if ui.is_pressed(:enter) {
+    app.take_over()
   }
 }
 
@@ -139,7 +141,7 @@ table keys_on(page: Page) -> List<(Str, Str)> {
   :help                => [("Esc", "back to the shift")]
   :leaving             => [("y", "yes, quit"), ("n", "no, keep playing"), ("m", "menu")]
   :results(_)          => [("g", "debrief"), ("r", "replay this shift"), ("m", "menu, for a new one"), ("q", "quit")]
-  :debrief(_)          => [("←→", "turn"), ("↑↓", "ten"), ("Tab", "swap"), ("x", "misses"), ("v", "overview"), ("Esc", "back"), ("q", "quit")]
+  :debrief(_)          => [("←→", "turn"), ("↑↓", "ten"), ("Tab", "swap"), ("x", "misses"), ("v", "overview"), ("Enter", "play"), ("Esc", "back"), ("q", "quit")]
   :debrief_overview(_) => [("Esc or v", "back to the debrief"), ("q", "quit")]
 }
 
@@ -195,16 +197,18 @@ fn explain(refusal: Refusal) -> Text {
 fn draw_header(edit frame: Frame, app: App) {
   line = match app.page {
     :menu => " {title}".pad_end(look.columns)
-    :playing | :overview | :help | :leaving | :results(_) => top_line(title, app.level, app.shift)
+    :playing | :overview | :help | :leaving | :results(_) =>
+      top_line(if app.first_try is none { title } else { "PRACTICE" }, app.level, app.shift)
     :debrief(debrief) | :debrief_overview(debrief) =>
-      top_line(debrief_title(debrief), app.level, debrief.moment())
+      top_line(debrief_title(app, debrief), app.level, debrief.moment())
   }
 
   frame.put(0, 0, line, look.sign)
 }
 
-fn debrief_title(debrief: Debrief) -> Text {
-  if debrief.shows_hers { "DEBRIEF: {rival.name}'s shift" } else { "DEBRIEF: your shift" }
+fn debrief_title(app: App, debrief: Debrief) -> Text {
+  if debrief.shows_hers { return "DEBRIEF: {rival.name}'s shift" }
+  if app.first_try is none { "DEBRIEF: your shift" } else { "DEBRIEF: your practice" }
 }
 
 fn top_line(name: Str, level: Level, shift: Shift) -> Text {
