@@ -43,6 +43,16 @@ pub fn App.start(edit self, level: Level) {
 }
 
 pub fn App.play(edit self, move: Move) {
+  // A turn is recorded as it stood before its move, and a refused move leaves no trace.
+  claim if @refusal is none {
+    @steps.size == (old @steps).size + 1
+      and (old @steps).is_prefix_of(@steps)
+      and @steps[@steps.size - 1].shift.value == old @shift
+      and @steps[@steps.size - 1].move == move
+  } else {
+    @steps == old @steps and @shift == old @shift
+  }
+
   @refusal = none
   step = Step { shift: Frozen.of(@shift), move }
   @shift.play(move) catch refusal {
@@ -61,6 +71,17 @@ pub fn App.debrief_page(self, hers: History) -> Page {
 
 // Plays on from the debrief's turn as practice, or has the debrief say why that can't be done.
 pub fn App.take_over(edit self) {
+  // It works just on a turn of the player's own shift that had a move, and goes back to that turn.
+  claim if old @page is :debrief(was) {
+    if not was.shows_hers and was.turn < was.mine.steps.size {
+      @page is :playing
+        and @shift == was.mine.steps[was.turn].shift.value
+        and @steps == was.mine.steps[..was.turn]
+    } else {
+      @page is :debrief(_) and self == App { ..old self, page: @page }
+    }
+  }
+
   :debrief(debrief) = edit @page else return
   if not debrief.ask_to_take_over() { return }
 

@@ -14,6 +14,8 @@ pub type Debrief {
   // Why the last key did nothing, if it needs saying.
   pub readonly obstacle: Obstacle? = none,
 }
+  // Looking changes neither shift.
+  claim every method { @mine == old @mine and @hers == old @hers }
 
 pub fn Debrief.new(take mine: History, take hers: History) -> Debrief { Debrief { mine, hers } }
 

@@ -131,6 +131,8 @@ pub fn Shift.bags_to_go(self) -> Size { @arrivals.size + @hall.in_hand().size }
 
 // How many of a flight's bags haven't been loaded, wherever they are.
 pub fn Shift.not_loaded(self, flight: Size) -> Size {
+  claim result == @bags_for(flight) - @hall.loaded.count(bag => bag.flight == flight)
+
   @arrivals.count(arrival => arrival.flight == flight)
     + @hall.in_hand().count(bag => bag.flight == flight)
     + @hall.missed.count(bag => bag.flight == flight)

@@ -70,6 +70,15 @@ fn handle_quitting(edit app: App) {
   }
 }
 
+spec fn debrief_on(page: Page) -> Debrief? {
+  if page is :debrief(debrief) | :debrief_overview(debrief) { debrief } else { none }
+}
+
+spec fn shows_same_shifts(page: Page, was: Debrief) -> Bool {
+  if page is :results(hers) { return hers == was.hers }
+  debrief_on(page) is some(debrief) and debrief.mine == was.mine and debrief.hers == was.hers
+}
+
 // The keys that work only while their page can be seen.
 fn handle_keys(edit app: App) {
   claim ui.quit never called
@@ -77,6 +86,31 @@ fn handle_keys(edit app: App) {
   // No key changes the shift while the overview is up.
   claim if old app.page is :overview {
     app == App { ..old app, page: app.page } and app.page is :overview | :playing
+  }
+
+  // There's no debrief while a shift is under way.
+  claim if is_under_way(old app.page) { debrief_on(app.page) is none }
+
+  // A debrief opens on the shift as it was played, and on the one that Marijke's score came from.
+  claim if old app.page is :results(hers) and debrief_on(app.page) is some(opened) {
+    opened.mine.steps == old app.steps and opened.mine.end == old app.shift and opened.hers == hers
+  }
+
+  // Looking changes neither shift, and the only way back into play is as practice.
+  claim if debrief_on(old app.page) is some(was) {
+    if app.page is :playing {
+      app.first_try == (old app.first_try else was.mine.end.hall.loaded.size)
+    } else {
+      app == App { ..old app, page: app.page } and shows_same_shifts(app.page, was)
+    }
+  }
+
+  // Practice stays practice, with the same first try, until a new shift or the menu replaces it.
+  claim if old app.first_try is some(score) {
+    app.first_try == score
+      or (old app.page is :menu | :leaving | :results(_)
+        and app.shift.now == 0
+        and app.steps.is_empty())
   }
 
   match app.page {
