@@ -423,3 +423,13 @@ fn expect_replays(app: App) {
 
   expect shift == app.shift
 }
+
+test "no keys break the debrief or practice, or lose track of the shift" (choices: List<u8>) {
+  set_time_limit(120s)
+  var game = short_shift()
+  _ = game.press("g")
+  keys = [up, down, down, left, right, tab, enter, escape, "x", "v", "g", "1", "a", " ".repeat(58)]
+  for choice in choices.first_items(12) { _ = game.press(keys[choice % keys.size]) }
+  expect_replays(game.app)
+  expect game.app.first_try is none | 0
+}

@@ -35,6 +35,17 @@ test "a question that was asked on a small terminal outlasts resizing, and y qui
   expect Stdout.out.contains("quits,") and Stdout.out.contains("yes,")
 }
 
+test "q quits cleanly from a debrief that has been through a small terminal" {
+  run_as_written()
+  Env.arguments = ["--seed", "1"]
+  Stdin.after(1s, "1a111" + " ".repeat(56) + "g\x1b[B 1a")
+  resize_after(2s, 60, 20)
+  Stdin.after(3s, "\x1b[C\r")
+  resize_after(4s, 80, 24)
+  Stdin.after(5s, "q")
+  expect main() == 0 and Stdout.out.contains("DEBRIEF") and not Stdout.out.contains("PRACTICE")
+}
+
 fn resize_after(time: Duration, columns: Int, rows: Int) {
   Terminal.after(time, columns, rows)
   Signals.after(time, :winch)

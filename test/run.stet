@@ -40,7 +40,17 @@ fn main() {
   // Sit out the rest of the longest kind of shift.
   terminal.add(" ".repeat(150).bytes)
   wait_for(terminal, edit screen, "You loaded 0 of")
-  terminal.add("q".bytes)
+
+  // Look at the end of both shifts, and then practice the whole of it.
+  terminal.add(("g" + "\x1b[B".repeat(15)).bytes)
+  wait_for(terminal, edit screen, "The shift has ended.")
+  terminal.add("\t".bytes)
+  wait_for(terminal, edit screen, "DEBRIEF: Marijke's shift")
+  terminal.add(("\t" + "\x1b[A".repeat(15) + "\r").bytes)
+  wait_for(terminal, edit screen, "PRACTICE  05:00")
+  terminal.add(" ".repeat(150).bytes)
+  wait_for(terminal, edit screen, "On your first try, you loaded 0.")
+  terminal.add("gq".bytes)
 
   // Read to the end, since it can't end while the terminal's buffer is full.
   while tasks.limit_waits(10s, () => terminal.next()) is not none {}
