@@ -19,6 +19,8 @@ None.
 13. The debrief shows each turn exactly as it really stood, and both shifts end on the scores in the results. Looking changes neither.
 14. If I take over and make the same moves again, the shift ends exactly as it did.
 15. Practice never changes my first try's score, and never passes for a first try.
+16. After I clock off, loaded and missed add up to all of the shift's bags, in the score and for each flight.
+17. Clocking off never gives me a better score than I could have got by playing on.
 
 ## Other rules
 - A turn is five minutes on the clock, which starts at 05:00. A flight is open for nine turns, unless a delay holds it open.
@@ -32,8 +34,10 @@ None.
 - Replaying a shift keeps its seed, and going back to the menu moves on to the next seed.
 - Esc and another key within 50 ms are read as Alt and that key, and do nothing.
 - During a shift, v opens the overview only from the main screen. Answering no to "Abandon this shift?" goes back to the main screen, even if q was pressed in the overview or the help.
-- On a terminal that's too small, the game waits, and only q and its answers work. During a shift q asks first: y quits, and n or Esc withdraws the question, but m isn't offered. On the menu, the results or the debrief, q quits at once.
+- On a terminal that's too small, the game waits, and only q and its answers work. During a shift q asks first: y quits, and n or Esc withdraws the question, but m and e aren't offered. On the menu, the results or the debrief, q quits at once.
 - The question stays up when the terminal grows or shrinks.
+- Once I clock off, the shift runs to its end as if I had waited on every turn. So the sorter still takes the bags that are on the loop, as rules 4 and 6 require, and the clock on the results' top line shows the shift's end.
+- The debrief shows the turns after I clocked off too, but with no move of mine and no advice, and I can't take over there. On the turn that I clocked off, it says what Marijke would have done instead.
 - In the debrief and in practice, the top line says so in place of the game's name. The debrief of a practice calls it "your practice".
 - In the debrief's overview, only Esc, v and q work.
 - The debrief says why x or Enter did nothing until I move to another turn or shift.
