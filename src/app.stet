@@ -1,5 +1,6 @@
 // The state of the interface, and what the player can do to it.
 import ./debrief { Debrief }
+import ./flight { Turn }
 import ./hall { Refusal }
 import ./history { History, Step }
 import ./rival
@@ -24,6 +25,8 @@ pub data App {
   steps: List<Step> = [],
   // The score of the first try, if this shift is practice.
   first_try: Size? = none,
+  // The turn on which the player clocked off, if they did.
+  clocked_off: Turn? = none,
   page: Page = :playing,
   // Why the last move was refused, if it was.
   refusal: Refusal? = none,
@@ -64,6 +67,12 @@ pub fn App.play(edit self, move: Move) {
   if @shift.is_over() { @page = :results(rival.work(timetable.plan(@level, @seed))) }
 }
 
+// Lets the rest of the shift pass with no more moves. The sorter still takes the bags on the loop.
+pub fn App.clock_off(edit self) {
+  @clocked_off = @shift.now
+  while not @shift.is_over() { @play(:wait) }
+}
+
 // The page of a debrief at the first turn, once the shift is over.
 pub fn App.debrief_page(self, hers: History) -> Page {
   :debrief(Debrief.new(History { steps: @steps, end: @shift }, hers))
@@ -88,5 +97,6 @@ pub fn App.take_over(edit self) {
   @first_try = @first_try else debrief.mine.score()
   @shift = debrief.mine.at(debrief.turn)
   @steps = debrief.mine.steps[..debrief.turn]
+  @clocked_off = none
   @page = :playing
 }

@@ -433,3 +433,69 @@ test "no keys break the debrief or practice, or lose track of the shift" (choice
   expect_replays(game.app)
   expect game.app.first_try is none | 0
 }
+
+// The results of a Quiet Tuesday in which I load two bags, and clock off at 07:00.
+fn early_night() -> Game {
+  var game = Game.new(1)
+  expect game.press("111" + " ".repeat(20) + "a qe").contains("You clocked off at 07:00.")
+  game
+}
+
+test "the turns before I clocked off are as I played them, and Esc goes back to the same results" {
+  var game = early_night()
+  results = game.press("")
+  screen = game.press("g" + keys_to(22))
+  expect is_mine_at(screen, "06:50")
+  expect move_row(screen) == "You released lane 1. Marijke would have done the same."
+  expect game.press(escape) == results
+}
+
+test "I can take over on the turn that I clocked off, and play to the end" {
+  var game = early_night()
+  screen = game.press("g" + keys_to(24) + enter)
+  expect top(screen).starts_with("PRACTICE  07:00")
+  expect top(screen).ends_with("Loaded 2   Missed 0   To go 25")
+  expect report(game.press(" ".repeat(34))) == [
+    "Your practice on shift 1 is over.",
+    "You loaded 2 of 27 bags.",
+    "Marijke worked the same shift, and loaded 27.",
+    "On your first try, you loaded 2.",
+  ]
+}
+
+test "practice stays practice if I clock off, and r then starts an ordinary shift" {
+  var game = early_night()
+  screen = game.press("g" + keys_to(22) + enter)
+  expect top(screen).starts_with("PRACTICE  06:50") and screen.contains("LIS✓  LIS✓ ►a")
+  expect report(game.press("qe")) == [
+    "Your practice on shift 1 is over.",
+    "You clocked off at 06:50.",
+    "You loaded 0 of 27 bags.",
+    "Marijke worked the same shift, and loaded 27.",
+    "On your first try, you loaded 2.",
+  ]
+
+  expect report(game.press("r" + " ".repeat(58))) == [
+    "Shift 1 is over.",
+    "You loaded 0 of 27 bags.",
+    "Marijke worked the same shift, and loaded 27.",
+    "The lost luggage desk would like a word.",
+  ]
+}
+
+test "I can clock off before my first move, see all twelve flights, and take over there" {
+  var game = Game.new(5)
+  screen = game.press("3qe")
+  expect report(screen)[1..4] == [
+    "You clocked off at 05:00.",
+    "You loaded 0 of 61 bags.",
+    "Marijke worked the same shift, and loaded 47.",
+  ]
+
+  expect game.app.shift.flights.size == 12 and screen.lines()[23].contains("g debrief")
+  for at, flight in game.app.shift.flights {
+    expect screen.lines()[9 + at].trim().starts_with("{flight.city.code}  {flight.city.title}")
+  }
+
+  expect top(game.press("g" + enter)).starts_with("PRACTICE  05:00")
+}

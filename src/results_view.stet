@@ -17,6 +17,10 @@ pub fn draw(edit frame: Frame, app: App, rival_score: Size) {
     frame.put(left, 7, verdict(score, rival_score, hall.checked_in), look.warning)
   }
 
+  if app.clocked_off is some(turn) {
+    frame.put(left, 3, "You clocked off at {look.clock(turn)}.", look.plain)
+  }
+
   frame.put(left, 4, "You loaded {score} of {hall.checked_in} bags.", look.strong)
   frame.put(left, 5, "{rival.name} worked the same shift, and loaded {rival_score}.", look.plain)
 

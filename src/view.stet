@@ -123,7 +123,10 @@ fn handle_keys(edit app: App) {
     :overview => if ui.is_pressed(:escape) or ui.is_pressed(:char('v')) { app.page = :playing }
     :help => if ui.is_pressed(:escape) or ui.is_pressed(:char('?')) { app.page = :playing }
     // The keys that make moves do nothing on these pages, so that one too many does no harm.
-    :leaving => if ui.is_pressed(:char('m')) { app.move_on() }
+    :leaving => {
+      if ui.is_pressed(:char('e')) { app.clock_off() }
+      if ui.is_pressed(:char('m')) { app.move_on() }
+    }
     :results(hers) => {
       if ui.is_pressed(:char('g')) { app.page = app.debrief_page(hers) }
       if ui.is_pressed(:char('r')) { app.start(app.level) }
@@ -173,7 +176,7 @@ table keys_on(page: Page) -> List<(Str, Str)> {
   :playing             => [("1234", "park"), ("asdf", "release"), ("Space", "wait"), ("v", "overview"), ("?", "help"), ("q", "quit")]
   :overview            => [("Esc or v", "back to the shift"), ("q", "quit")]
   :help                => [("Esc", "back to the shift")]
-  :leaving             => [("y", "yes, quit"), ("n", "no, keep playing"), ("m", "menu")]
+  :leaving             => [("y", "yes, quit"), ("n", "no, keep playing"), ("e", "clock off, and see the results"), ("m", "menu")]
   :results(_)          => [("g", "debrief"), ("r", "replay this shift"), ("m", "menu, for a new one"), ("q", "quit")]
   :debrief(_)          => [("←→", "turn"), ("↑↓", "ten"), ("Tab", "swap"), ("x", "misses"), ("v", "overview"), ("Enter", "play"), ("Esc", "back"), ("q", "quit")]
   :debrief_overview(_) => [("Esc or v", "back to the debrief"), ("q", "quit")]

@@ -515,6 +515,70 @@ test "from the results, m offers the next seed, and q quits" {
   expect quits(edit app, "q")
 }
 
+test "clocking off brings up results that cover all of the shift's bags" {
+  var app = App.new(1)
+  question = type_keys(edit app, "111" + " ".repeat(20) + "a q")
+  expect question.lines()[23].trim()
+    == "y yes, quit   n no, keep playing   e clock off, and see the results   m menu"
+  expect app.shift.hall.in_hand().all(bag => app.shift.flights[bag.flight].city is not :faro)
+
+  screen = type_keys(edit app, "e")
+  expect screen.lines()[0].trim().ends_with("Loaded 2   Missed 25   To go 0")
+  expect screen.lines()[2..8].map(line => line.trim()) == [
+    "Shift 1 is over.",
+    "You clocked off at 07:00.",
+    "You loaded 2 of 27 bags.",
+    "Marijke worked the same shift, and loaded 27.",
+    "",
+    "The lost luggage desk would like a word.",
+  ]
+  expect line_with(screen, "LIS").contains("2 of 4") and line_with(screen, "FAO").contains("0 of 3")
+}
+
+test "after I clock off, bags on the loop go where their marks said, and stored ones are missed" {
+  var app =
+    app_with(shift_of([(0, 20), (0, 7), (30, 39)], [0, 0, 1, 2, 0].map(at => (0, Size(at)))))
+  question = type_keys(edit app, "11112aq")
+  expect marked_bags(line_with(question, "Sorter")) == ["ATH✓", "BON✗", "CUR↺"]
+  expect marked_bags(line_with(question, "2►")) == ["ATH✓"]
+
+  screen = type_keys(edit app, "e")
+  expect screen.contains("You loaded 2 of 5 bags.") and screen.contains("clocked off at 05:30.")
+  expect line_with(screen, "Athens").trim() == "ATH  Athens    2 of 3  ■ ■ ✗"
+}
+
+test "clocking off with the last bag on its way to an open flight leaves no bag behind" {
+  var app = app_with(shift_of([(0, 9)], [(0, 0), (0, 0)]))
+  screen = type_keys(edit app, "11aqe")
+  expect screen.contains("You clocked off at 05:15.") and screen.contains("Not one bag left behind")
+}
+
+test "e works only while the question is up" {
+  var app = App.new(1)
+  for keys in ["", "111", "?", "?v"] {
+    _ = type_keys(edit app, keys)
+    before = copy app
+    expect not quits(edit app, "e") and app == before
+  }
+
+  expect app.page is :overview
+  screen = type_keys(edit app, "qe")
+  expect screen.contains("You loaded 0 of 27 bags.") and screen.contains("clocked off at 05:10.")
+  results = copy app
+  expect type_keys(edit app, "e") == screen and app == results
+}
+
+test "e isn't offered on a terminal that's too small, and does nothing there" {
+  var app = App.new(1), session = ui.Session.new((80, 24))
+  playing = resize_and_type(edit session, edit app, (80, 24), "111")
+  question = resize_and_type(edit session, edit app, (80, 24), "q")
+  expect resize_and_type(edit session, edit app, each((60, 20), (79, 24), (80, 23)), "e").trim()
+    == "Abandon this shift? y quits, n or Esc keeps it."
+  expect resize_and_type(edit session, edit app, (80, 24), "") == question
+  expect resize_and_type(edit session, edit app, (80, 24), "n") == playing
+  expect playing.contains("05:10  Quiet Tuesday") and playing.contains("·    LIS↺  LIS↺ ►a")
+}
+
 test "no keys break the game, and the score always adds up" (seed: u64, choices: List<u8>) {
   var app = App.new(seed), session = ui.Session.new((80, 24))
   _ = session.render((edit provider) => with ui.View = edit provider { show(edit app) })
