@@ -75,17 +75,20 @@ pub fn App.clock_off(edit self) {
 
 // The page of a debrief at the first turn, once the shift is over.
 pub fn App.debrief_page(self, hers: History) -> Page {
-  :debrief(Debrief.new(History { steps: @steps, end: @shift }, hers))
+  :debrief(Debrief.new(History { steps: @steps, end: @shift, clocked_off: @clocked_off }, hers))
 }
 
 // Plays on from the debrief's turn as practice, or has the debrief say why that can't be done.
 pub fn App.take_over(edit self) {
-  // It works just on a turn of the player's own shift that had a move, and goes back to that turn.
+  // It works just on a turn of the player's own shift on which they moved or clocked off, and goes
+  // back to that turn.
   claim if old @page is :debrief(was) {
-    if not was.shows_hers and was.turn < was.mine.steps.size {
+    was_there = was.mine.clocked_off is not some(last_turn) or was.turn <= last_turn
+    if not was.shows_hers and was.turn < was.mine.steps.size and was_there {
       @page is :playing
         and @shift == was.mine.steps[was.turn].shift.value
         and @steps == was.mine.steps[..was.turn]
+        and @clocked_off is none
     } else {
       @page is :debrief(_) and self == App { ..old self, page: @page }
     }

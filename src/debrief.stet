@@ -3,7 +3,7 @@ import ./flight { Turn }
 import ./history { History }
 import ./shift { Move, Shift }
 
-pub type Obstacle = no_more_misses | her_shift | shift_ended
+pub type Obstacle = no_more_misses | her_shift | too_late
 
 pub type Debrief {
   pub readonly mine: History,
@@ -52,8 +52,8 @@ pub fn Debrief.go_to_next_miss(edit self) {
 pub fn Debrief.ask_to_take_over(edit self) -> Bool {
   @obstacle = if @shows_hers {
     :her_shift
-  } else if @turn >= @mine.steps.size {
-    :shift_ended
+  } else if @turn >= @mine.steps.size or @mine.is_after_clocking_off(@turn) {
+    :too_late
   } else {
     none
   }

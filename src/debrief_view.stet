@@ -34,7 +34,7 @@ pub fn draw_move(edit frame: Frame, row: Int, debrief: Debrief) {
 
 table why_not_take_over(obstacle: Obstacle?) -> Str {
   :her_shift              => "You can only take over your own shift."
-  :shift_ended            => "You can only take over at an earlier turn."
+  :too_late               => "You can only take over at an earlier turn."
   :no_more_misses or none => ""
 }
 
@@ -42,8 +42,13 @@ fn move_story(debrief: Debrief) -> Text {
   move = debrief.next_move() else return "The shift has ended."
   shift = debrief.moment()
   if debrief.shows_hers { return "{rival.name} {describe(move, shift)}." }
+  if debrief.mine.is_after_clocking_off(debrief.turn) { return "You had clocked off." }
 
   advice = rival.choose(shift)
+  if debrief.mine.clocked_off == debrief.turn {
+    return "You clocked off. {rival.name} would have {describe(advice, shift)}."
+  }
+
   instead = if advice == move { "done the same" } else { describe(advice, shift) }
   "You {describe(move, shift)}. {rival.name} would have {instead}."
 }

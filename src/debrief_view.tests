@@ -499,3 +499,40 @@ test "I can clock off before my first move, see all twelve flights, and take ove
 
   expect top(game.press("g" + enter)).starts_with("PRACTICE  05:00")
 }
+
+test "the debrief says when I clocked off, and puts no later move down to me" {
+  var game = early_night()
+  (keys, story) = each(
+    (keys_to(23), "You waited. Marijke would have parked BON in lane 1."),
+    (keys_to(24), "You clocked off. Marijke would have waited."),
+    (keys_to(25), "You had clocked off."),
+    (keys_to(57), "You had clocked off."),
+    (keys_to(58), "The shift has ended."),
+    (keys_to(30) + tab, "Marijke released lane 4."),
+  )
+
+  expect move_row(game.press("g" + keys)) == story
+}
+
+test "the debrief names the move that Marijke would have made when I clocked off" {
+  var game = Game.new(1)
+  expect move_row(game.press("1qeg")) == "You clocked off. Marijke would have parked LIS in lane 1."
+}
+
+test "after the turn that I clocked off, Enter only says why I can't take over" {
+  var game = early_night()
+  results = copy game.app
+  before = game.press("g" + each(keys_to(25), keys_to(57), "x"))
+  screen = game.press(enter)
+  expect move_row(screen) == "You had clocked off. You can only take over at an earlier turn."
+  expect screen.lines()[..22] == before.lines()[..22]
+  _ = game.press(escape)
+  expect game.app == results
+}
+
+test "practice can go on past where I clocked off, and its debrief forgets that I did" {
+  var game = early_night()
+  _ = game.press("g" + keys_to(24) + enter + " ".repeat(34))
+  expect move_row(game.press("g" + keys_to(24))) == "You waited. Marijke would have done the same."
+  expect top(game.press(down + enter)).starts_with("PRACTICE  07:50")
+}

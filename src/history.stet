@@ -6,8 +6,9 @@ import ./shift { Move, Shift }
 // interface copies all of its state for each key.
 pub data Step { shift: Frozen<Shift>, move: Move }
 
-// A shift that has ended, with a step for each turn before that.
-pub data History { steps: List<Step>, end: Shift }
+// A shift that has ended, with a step for each turn before that. If its player clocked off, the
+// steps from that turn on are waits.
+pub data History { steps: List<Step>, end: Shift, clocked_off: Turn? = none }
 
 // The shift as it stood before this turn's move, or at its end if it had ended by then.
 pub fn History.at(self, turn: Turn) -> read Shift {
@@ -16,5 +17,9 @@ pub fn History.at(self, turn: Turn) -> read Shift {
 
 // The move that was made on this turn, or none if the shift had ended.
 pub fn History.move_at(self, turn: Turn) -> Move? { @steps.get(turn)?.move }
+
+pub fn History.is_after_clocking_off(self, turn: Turn) -> Bool {
+  @clocked_off is some(last_turn) and turn > last_turn
+}
 
 pub fn History.score(self) -> Size { @end.hall.loaded.size }
