@@ -536,3 +536,40 @@ test "practice can go on past where I clocked off, and its debrief forgets that 
   expect move_row(game.press("g" + keys_to(24))) == "You waited. Marijke would have done the same."
   expect top(game.press(down + enter)).starts_with("PRACTICE  07:50")
 }
+
+test "clocking off on any turn ends a shift as waiting would, with every bag counted" (
+  level: Level,
+  seed: u64,
+) {
+  set_time_limit(120s)
+  var game = Game.new(seed), rng = random.new(seed)
+  game.app.start(level)
+  _ = game.play_at_random(seed)
+  turn = rng.below(game.app.steps.size)
+  _ = game.press("g" + keys_to(turn) + enter)
+
+  var played_on = copy game.app.shift
+  while not played_on.is_over() { played_on.play(:wait) }
+  results = game.press("qe")
+  expect game.app.shift == played_on and results.contains("clocked off at {look.clock(turn)}.")
+  expect_every_bag_counted(results, game.app)
+  expect_replays(game.app)
+
+  // Taking over and clocking off again ends it just as before.
+  before = copy game.app
+  expect game.press("g" + keys_to(turn) + enter + "qe") == results and game.app == before
+}
+
+// Holds the score and each flight's line on the results to the timetable.
+fn expect_every_bag_counted(results: Str, app: App) {
+  bags = timetable.plan(app.level, app.seed).arrivals
+  score = app.shift.hall.loaded.size
+  expect top(results).ends_with("Loaded {score}   Missed {bags.size - score}   To go 0")
+  expect results.contains("You loaded {score} of {bags.size} bags.")
+  for at in 0..app.level.flights {
+    line = results.lines()[9 + at]
+    planned = bags.count(bag => bag.flight == at)
+    expect line.contains(" {line.count("■")} of {planned} ")
+    expect line.count("■") + line.count("✗") == planned
+  }
+}

@@ -50,6 +50,12 @@ fn main() {
   wait_for(terminal, edit screen, "PRACTICE  05:00")
   terminal.add(" ".repeat(150).bytes)
   wait_for(terminal, edit screen, "On your first try, you loaded 0.")
+
+  // Replay it, and clock off with all of it still to come.
+  terminal.add("rq".bytes)
+  wait_for(terminal, edit screen, "e clock off")
+  terminal.add("e".bytes)
+  wait_for(terminal, edit screen, "You clocked off at 05:00.")
   terminal.add("gq".bytes)
 
   // Read to the end, since it can't end while the terminal's buffer is full.
