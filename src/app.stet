@@ -6,6 +6,7 @@ import ./history { History, Step }
 import ./rival
 import ./shift { Move, Plan, Shift }
 import ./timetable { Level, Seed }
+import ./whole_shift { after_waiting }
 
 pub type Page =
   | menu
@@ -69,8 +70,37 @@ pub fn App.play(edit self, move: Move) {
 
 // Lets the rest of the shift pass with no more moves. The sorter still takes the bags on the loop.
 pub fn App.clock_off(edit self) {
+  claim @clocked_off == old @shift.now and @first_try == old @first_try
+  claim @shift.is_over() and ((old @shift).is_over() or @page is :results(_))
+
+  // The earlier turns stand, and the shift ends just as if the player had waited from here on.
+  claim (old @steps).is_prefix_of(@steps)
+  claim every at in (old @steps).size..@steps.size { @steps[at].move is :wait }
+  claim @shift == after_waiting(old @shift, @shift.now - old @shift.now)
+
+  // Nothing is gained but bags that were already on the loop.
+  claim @shift.hall.loaded.size <= old @shift.hall.loaded.size + old @shift.hall.circling.size
+
+  // Each of a flight's bags is loaded or missed, even if it hadn't checked in.
+  claim every flight: Size {
+    @shift.hall.loaded.count(bag => bag.flight == flight)
+        + @shift.hall.missed.count(bag => bag.flight == flight)
+      == (old @shift).bags_for(flight)
+  }
+
   @clocked_off = @shift.now
-  while not @shift.is_over() { @play(:wait) }
+  while not @shift.is_over() {
+    invariant @shift.now >= old @shift.now
+    invariant @shift == after_waiting(old @shift, @shift.now - old @shift.now)
+    invariant (old @shift).is_over() or not @shift.is_over() or @page is :results(_)
+    invariant (old @steps).is_prefix_of(@steps)
+    invariant every at in (old @steps).size..@steps.size { @steps[at].move is :wait }
+    invariant @shift.hall.loaded.size + @shift.hall.circling.size
+      <= old @shift.hall.loaded.size + old @shift.hall.circling.size
+    invariant every flight: Size { @shift.bags_for(flight) == (old @shift).bags_for(flight) }
+
+    @play(:wait)
+  }
 }
 
 // The page of a debrief at the first turn, once the shift is over.

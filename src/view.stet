@@ -88,12 +88,20 @@ fn handle_keys(edit app: App) {
     app == App { ..old app, page: app.page } and app.page is :overview | :playing
   }
 
+  // The player only clocks off at an e, and only if the question was already up.
+  claim before App.clock_off(_) {
+    old app.page is :leaving and ui.is_pressed(key: :char('e')) returned true
+  }
+
   // There's no debrief while a shift is under way.
   claim if is_under_way(old app.page) { debrief_on(app.page) is none }
 
   // A debrief opens on the shift as it was played, and on the one that Marijke's score came from.
   claim if old app.page is :results(hers) and debrief_on(app.page) is some(opened) {
-    opened.mine.steps == old app.steps and opened.mine.end == old app.shift and opened.hers == hers
+    opened.mine.steps == old app.steps
+      and opened.mine.end == old app.shift
+      and opened.mine.clocked_off == old app.clocked_off
+      and opened.hers == hers
   }
 
   // Looking changes neither shift, and the only way back into play is as practice.

@@ -36,6 +36,16 @@ pub fn played(plan: Plan, moves: [Move]) -> Shift {
   shift
 }
 
+// The shift of a player who plays on by waiting for this many turns.
+pub spec fn after_waiting(shift: Shift, turns: Int) -> Shift {
+  if turns <= 0 { shift } else { after_one_wait(after_waiting(shift, turns - 1)) }
+}
+
+fn after_one_wait(take shift: Shift) -> Shift {
+  shift.play(:wait) catch _ { panic("a wait was refused") }
+  shift
+}
+
 // How a forecast has turned out so far. It's `delayed` if its bag's own flight has had a new delay
 // announced, which is the one excuse that it has.
 pub type Outcome = circling(ahead: Size) | delayed | right | wrong
