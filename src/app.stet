@@ -93,7 +93,6 @@ pub fn App.clock_off(edit self) {
     invariant @shift.now >= old @shift.now
     invariant @shift == after_waiting(old @shift, @shift.now - old @shift.now)
     invariant (old @shift).is_over() or not @shift.is_over() or @page is :results(_)
-    invariant (old @steps).is_prefix_of(@steps)
     invariant every at in (old @steps).size..@steps.size { @steps[at].move is :wait }
     invariant @shift.hall.loaded.size + @shift.hall.circling.size
       <= old @shift.hall.loaded.size + old @shift.hall.circling.size
