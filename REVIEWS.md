@@ -22,3 +22,21 @@ I planted three slips in a copy, and all 133 claims were still proved. The commi
 - m abandons an ordinary shift from the main screen, without asking. All 135 tests pass too, so nothing guards against this one.
 - The results come up before the shift has ended. That would also let q quit at once, and g open a debrief, in mid-shift.
 - A bag is parked in another lane than the one that's chosen and recorded.
+
+## 2027-01-08, at bec722a
+I found no bug. I looked where the review above didn't, and didn't repeat its five points.
+
+### What I tried
+- A separate model of the rules, given each timetable as it can be read off the built program's screen. It ran 200 seeds at each level, with Marijke's shift and three of the player's, from her moves to mostly random ones. On all 185,255 screens it agreed with the score, the board's times, counts, countdowns and timeline, the news of delays, the preview, the belt, the lanes and every mark. It also agreed with each flight's results, and with the bags left behind in her debrief.
+- Copying Marijke's moves from the debrief, in all 600 shifts. That always gave her score, and "done the same" on every turn.
+- In tmux: Ctrl-Z with fg and bg, a resize while suspended with the question up, closing the terminal in mid-shift, pipes, TERM=dumb and vt100, and the C locale. Suspending and quitting restored the terminal's modes.
+- Function keys, Alt keys, mouse and focus reports, and a terminal's replies. None made a move.
+- The gap that README.md names: m does nothing on the main screen, in the overview, the help or the debrief, or after answering no.
+- 300 rounds of taking over and clocking off in the 72-bag shift, in under 4 MB. No step of its debrief took over 3 ms.
+
+### For the owner to decide
+None of these breaks a rule. The keys follow `--seed 1`, and begin at the menu.
+1. **Enter in the debrief drops my later moves for good, without asking.** After 1, 1, 1, Space 20 times, a, Space, q, e, g, the debrief opens at 05:00, so Enter there drops every move. Only the first try's score is kept, and no key leads back to its debrief. The ticket asked for the moves to be dropped, but didn't say whether that could be undone.
+2. **The debrief seems to correct a move that was as good as hers.** 1, 2, q, e, g says "You parked LIS in lane 2. Marijke would have parked LIS in lane 1", although all four lanes were empty. A player who fills the lanes in another order can't tell this from real advice. NOTES.md names this.
+3. **Some flights' colors assume a dark terminal.** After 1 and Space 8 times, the preview has MAD in pale yellow (color 228) on the terminal's own background, which would be hard to read on white. No other place shows which bags are coming. README.md doesn't ask for a dark background.
+4. **With Caps Lock on, I can park but not release.** After 1, 1, 1, the keys A, S, D, F, V and Q do nothing, and nothing says why. Nor does Y answer the question.
