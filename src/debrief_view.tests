@@ -573,3 +573,73 @@ fn expect_every_bag_counted(results: Str, app: App) {
     expect line.count("■") + line.count("✗") == planned
   }
 }
+
+test "b opens my first try from a practice's results, where g still opens the practice" {
+  var game = early_night()
+  results = game.press("g" + enter + "qe")
+  expect report(results) == [
+    "Your practice on shift 1 is over.",
+    "You clocked off at 05:00.",
+    "You loaded 0 of 27 bags.",
+    "Marijke worked the same shift, and loaded 27.",
+    "On your first try, you loaded 2.",
+  ]
+
+  first = game.press("b")
+  expect is_mine_at(first, "05:00") and move_row(first).starts_with("You parked LIS in lane 1.")
+  later = game.press(keys_to(22))
+  expect is_mine_at(later, "06:50") and move_row(later).starts_with("You released lane 1.")
+  expect game.press(escape) == results
+  expect results.lines()[23].trim()
+    == "g debrief   b first try   r replay this shift   m menu, for a new one   q quit"
+
+  own = game.press("g")
+  expect top(own).starts_with("DEBRIEF: your practice  05:00")
+  expect move_row(own).starts_with("You clocked off.")
+}
+
+test "I can take over at a turn of my first try that an earlier practice dropped" {
+  var game = early_night()
+  screen = game.press("g" + enter + "qeb" + keys_to(22) + enter)
+  expect top(screen).starts_with("PRACTICE  06:50") and screen.contains("LIS✓  LIS✓ ►a")
+  expect report(game.press("qe")) == [
+    "Your practice on shift 1 is over.",
+    "You clocked off at 06:50.",
+    "You loaded 0 of 27 bags.",
+    "Marijke worked the same shift, and loaded 27.",
+    "On your first try, you loaded 2.",
+  ]
+
+  last = game.press("b" + keys_to(24))
+  expect is_mine_at(last, "07:00") and top(last).contains("Loaded 2 ")
+  expect move_row(last).starts_with("You clocked off.")
+  expect move_row(game.press(right + enter))
+    == "You had clocked off. You can only take over at an earlier turn."
+}
+
+test "after r, b opens the new first try" {
+  var game = early_night()
+  results = game.press("g" + enter + "qerqe")
+  expect results.contains("Shift 1 is over.") and results.contains("You loaded 0 of 27 bags.")
+  expect game.press("b") == results
+  screen = game.press("g" + enter + "1qeb")
+  expect is_mine_at(screen, "05:00") and move_row(screen).starts_with("You clocked off.")
+}
+
+test "b isn't offered, and does nothing, anywhere but on a practice's results" {
+  var game = early_night()
+  in_practice = ["", "v", "?", "q", "qeg", "qegv", "qeb" + down, "qem", "qer"]
+  screen = game.press(each(["", "g"] + in_practice.map(keys => "g" + enter + keys)))
+  before = copy game.app
+  expect not screen.lines()[23].words().has("b")
+  expect game.press("b") == screen and game.app == before
+}
+
+test "b does nothing on a terminal that's too small" {
+  var game = early_night()
+  results = game.press("g" + enter + "qe")
+  game.session.resize((60, 20))
+  _ = game.press("b")
+  game.session.resize((80, 24))
+  expect game.press("") == results
+}
