@@ -3,6 +3,7 @@ import random
 import extra/term_ui as ui
 import ./app { App }
 import ./hall_view { park_keys, release_keys }
+import ./history { History }
 import ./timetable { Level }
 import ./view
 
@@ -642,4 +643,54 @@ test "b does nothing on a terminal that's too small" {
   _ = game.press("b")
   game.session.resize((80, 24))
   expect game.press("") == results
+}
+
+// Plays at random, and either finishes the shift or clocks off along the way.
+fn Game.end_somehow(edit self, edit rng: random.Rng) {
+  if rng.below(2) == 0 {
+    _ = @play_at_random(u64(rng.below(1000)))
+    return
+  }
+
+  for _ in 0..rng.below(30) {
+    if @app.page is :playing { @app.play(:park(rng.below(4))) }
+  }
+
+  if @app.page is :playing { _ = @press("qe") }
+}
+
+// The record of my own shift in the debrief that's open.
+fn Game.on_record(self) -> History {
+  :debrief(debrief) = @app.page else panic("there's no debrief")
+  debrief.mine
+}
+
+test "no practices, from either debrief, change or lose a turn of my first try" (
+  level: Level,
+  seed: u64,
+) {
+  set_time_limit(120s)
+  var game = Game.new(seed), rng = random.new(seed)
+  game.app.start(level)
+  game.end_somehow(edit rng)
+  opening = game.press("g")
+  first_try = game.on_record()
+  tour = [keys_to(rng.below(first_try.steps.size)), "x", down.repeat(12), tab]
+  screens = tour.map(keys => game.press(keys))
+  _ = game.press(escape)
+
+  for round in 0..3 {
+    _ = game.press(if round > 0 and rng.below(2) == 0 { "b" } else { "g" })
+    source = game.on_record()
+    turn = rng.below(source.clocked_off.map(last => last + 1) else source.steps.size)
+    _ = game.press(keys_to(turn) + enter)
+    expect game.app.shift == source.at(turn) and game.app.steps == source.steps[..turn]
+    game.end_somehow(edit rng)
+
+    results = copy game.app
+    expect game.press("b") == opening and game.on_record() == first_try
+    expect tour.map(keys => game.press(keys)) == screens
+    _ = game.press(escape)
+    expect game.app == results
+  }
 }
