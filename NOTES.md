@@ -16,9 +16,9 @@ None.
 10. The overview gives away no bag beyond the preview, and no delay that hasn't been announced.
 11. Looking at the overview, resizing, or answering no costs no turn and changes nothing in the shift.
 12. The key q alone never ends a shift that's under way, at any size.
-13. The debrief shows each turn exactly as it really stood, and both shifts end on the scores in the results. Looking changes neither.
+13. The debrief shows each turn exactly as it really stood, and both shifts end on their scores in the results. Looking changes neither.
 14. If I take over and make the same moves again, the shift ends exactly as it did.
-15. Practice never changes my first try's score, and never passes for a first try.
+15. No practice changes or loses my first try's score or any of its turns, until I start a new shift or go to the menu. Practice never passes for a first try.
 16. After I clock off, loaded and missed add up to all of the shift's bags, in the score and for each flight.
 17. Clocking off never gives me a better score than I could have got by playing on.
 
@@ -38,7 +38,7 @@ None.
 - The question stays up when the terminal grows or shrinks.
 - Once I clock off, the shift runs to its end as if I had waited on every turn. So the sorter still takes the bags that are on the loop, as rules 4 and 6 require, and the clock on the results' top line shows the shift's end.
 - The debrief shows the turns after I clocked off too, but with no move of mine and no advice, and I can't take over there. On the turn that I clocked off, it says what Marijke would have done instead.
-- In the debrief and in practice, the top line says so in place of the game's name. The debrief of a practice calls it "your practice".
+- In the debrief and in practice, the top line says so in place of the game's name. The debrief of a practice calls it "your practice", and that of my first try "your shift", even after practice.
 - In the debrief's overview, only Esc, v and q work.
 - The debrief says why x or Enter did nothing until I move to another turn or shift.
 - Marijke "would have done the same" only if she'd have chosen the same lane too.

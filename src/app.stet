@@ -24,8 +24,8 @@ pub data App {
   shift: Shift,
   // The turns that led up to `shift`.
   steps: List<Step> = [],
-  // The score of the first try, if this shift is practice.
-  first_try: Size? = none,
+  // The record of the first try, if this shift is practice.
+  first_try: History? = none,
   // The turn on which the player clocked off, if they did.
   clocked_off: Turn? = none,
   page: Page = :playing,
@@ -102,9 +102,14 @@ pub fn App.clock_off(edit self) {
   }
 }
 
-// The page of a debrief at the first turn, once the shift is over.
-pub fn App.debrief_page(self, hers: History) -> Page {
-  :debrief(Debrief.new(History { steps: @steps, end: @shift, clocked_off: @clocked_off }, hers))
+// The record of this shift, once it's over.
+pub fn App.history(self) -> History {
+  History {
+    steps: @steps,
+    end: @shift,
+    clocked_off: @clocked_off,
+    is_practice: @first_try is not none,
+  }
 }
 
 // Plays on from the debrief's turn as practice, or has the debrief say why that can't be done.
@@ -126,7 +131,7 @@ pub fn App.take_over(edit self) {
   :debrief(debrief) = edit @page else return
   if not debrief.ask_to_take_over() { return }
 
-  @first_try = @first_try else debrief.mine.score()
+  @first_try = @first_try else debrief.mine
   @shift = debrief.mine.at(debrief.turn)
   @steps = debrief.mine.steps[..debrief.turn]
   @clocked_off = none

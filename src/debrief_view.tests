@@ -396,7 +396,7 @@ test "after any practice, the same moves end a shift as they did, and the first 
   var game = Game.new(seed), rng = random.new(seed)
   game.app.start(level)
   _ = game.play_at_random(seed)
-  first_try = game.app.shift.hall.loaded.size
+  first_try = game.app.history()
   for _ in 0..2 {
     before = copy game.app
     turn = rng.below(before.steps.size)
@@ -409,7 +409,8 @@ test "after any practice, the same moves end a shift as they did, and the first 
     _ = game.press("g" + keys_to(turn) + enter)
     _ = game.play_at_random(u64(rng.below(1000)))
     expect game.app.steps[..turn] == before.steps[..turn]
-    expect game.press("").contains("On your first try, you loaded {first_try}.")
+    expect game.press("")
+      .contains("On your first try, you loaded {first_try.end.hall.loaded.size}.")
     expect_replays(game.app)
   }
 }
@@ -429,10 +430,12 @@ test "no keys break the debrief or practice, or lose track of the shift" (choice
   set_time_limit(120s)
   var game = short_shift()
   _ = game.press("g")
-  keys = [up, down, down, left, right, tab, enter, escape, "x", "v", "g", "1", "a", " ".repeat(58)]
+  first_try = game.on_record()
+  arrows = [up, down, down, left, right]
+  keys = arrows[..] + [tab, enter, escape, "x", "v", "g", "b", "1", "a", " ".repeat(58)]
   for choice in choices.first_items(12) { _ = game.press(keys[choice % keys.size]) }
   expect_replays(game.app)
-  expect game.app.first_try is none | 0
+  expect game.app.first_try is none or game.app.first_try == first_try
 }
 
 // The results of a Quiet Tuesday in which I load two bags, and clock off at 07:00.

@@ -8,7 +8,12 @@ pub data Step { shift: Frozen<Shift>, move: Move }
 
 // A shift that has ended, with a step for each turn before that. If its player clocked off, the
 // steps from that turn on are waits.
-pub data History { steps: List<Step>, end: Shift, clocked_off: Turn? = none }
+pub data History {
+  steps: List<Step>,
+  end: Shift,
+  clocked_off: Turn? = none,
+  is_practice: Bool = false,
+}
 
 // The shift as it stood before this turn's move, or at its end if it had ended by then.
 pub fn History.at(self, turn: Turn) -> read Shift {

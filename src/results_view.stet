@@ -11,7 +11,7 @@ pub fn draw(edit frame: Frame, app: App, rival_score: Size) {
   score = hall.loaded.size
   if app.first_try is some(first_try) {
     frame.put(left, 2, "Your practice on shift {app.seed} is over.", look.faint)
-    frame.put(left, 7, "On your first try, you loaded {first_try}.", look.warning)
+    frame.put(left, 7, "On your first try, you loaded {first_try.score()}.", look.warning)
   } else {
     frame.put(left, 2, "Shift {app.seed} is over.", look.faint)
     frame.put(left, 7, verdict(score, rival_score, hall.checked_in), look.warning)

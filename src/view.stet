@@ -96,26 +96,36 @@ fn handle_keys(edit app: App) {
   // There's no debrief while a shift is under way.
   claim if is_under_way(old app.page) { debrief_on(app.page) is none }
 
-  // A debrief opens on the shift as it was played, and on the one that Marijke's score came from.
+  // A debrief opens on the first try at a b, and otherwise on the shift as it was just played.
+  claim if old app.page is :results(_) and debrief_on(app.page) is some(opened) {
+    if ui.is_pressed(key: :char('b')) returned true {
+      old app.first_try == opened.mine
+    } else {
+      opened.mine.steps == old app.steps
+        and opened.mine.end == old app.shift
+        and opened.mine.clocked_off == old app.clocked_off
+        and opened.mine.is_practice == (old app.first_try is not none)
+    }
+  }
+
+  // Either way, it has the shift that Marijke's score came from, and only the page changes.
   claim if old app.page is :results(hers) and debrief_on(app.page) is some(opened) {
-    opened.mine.steps == old app.steps
-      and opened.mine.end == old app.shift
-      and opened.mine.clocked_off == old app.clocked_off
-      and opened.hers == hers
+    opened.hers == hers and app == App { ..old app, page: app.page }
   }
 
   // Looking changes neither shift, and the only way back into play is as practice.
   claim if debrief_on(old app.page) is some(was) {
     if app.page is :playing {
-      app.first_try == (old app.first_try else was.mine.end.hall.loaded.size)
+      app.first_try == (old app.first_try else was.mine)
     } else {
       app == App { ..old app, page: app.page } and shows_same_shifts(app.page, was)
     }
   }
 
-  // Practice stays practice, with the same first try, until a new shift or the menu replaces it.
-  claim if old app.first_try is some(score) {
-    app.first_try == score
+  // Practice stays practice, and keeps every turn of the first try, until a new shift or the menu
+  // replaces it.
+  claim if old app.first_try is some(first_try) {
+    app.first_try == first_try
       or (old app.page is :menu | :leaving | :results(_)
         and app.shift.now == 0
         and app.steps.is_empty())
@@ -136,7 +146,12 @@ fn handle_keys(edit app: App) {
       if ui.is_pressed(:char('m')) { app.move_on() }
     }
     :results(hers) => {
-      if ui.is_pressed(:char('g')) { app.page = app.debrief_page(hers) }
+      if ui.is_pressed(:char('g')) {
+        app.page = :debrief(Debrief.new(app.history(), hers))
+      } else if app.first_try is some(first_try) and ui.is_pressed(:char('b')) {
+        app.page = :debrief(Debrief.new(first_try, hers))
+      }
+
       if ui.is_pressed(:char('r')) { app.start(app.level) }
       if ui.is_pressed(:char('m')) { app.move_on() }
     }
@@ -205,9 +220,12 @@ fn picture(app: App) -> Frame {
     :debrief_overview(debrief) => draw_overview(edit frame, debrief.moment())
   }
 
+  var keys = keys_on(app.page)
+  if app.page is :results(_) and app.first_try is not none { keys.insert(1, ("b", "first try")) }
+
   // The debrief has so many keys that they only fit closer together.
   gap = if app.page is :debrief(_) { 2 } else { 3 }
-  frame.put_row(1, look.rows - 1, look.key_help(keys_on(app.page), gap))
+  frame.put_row(1, look.rows - 1, look.key_help(keys, gap))
   frame
 }
 
@@ -245,15 +263,15 @@ fn draw_header(edit frame: Frame, app: App) {
     :playing | :overview | :help | :leaving | :results(_) =>
       top_line(if app.first_try is none { title } else { "PRACTICE" }, app.level, app.shift)
     :debrief(debrief) | :debrief_overview(debrief) =>
-      top_line(debrief_title(app, debrief), app.level, debrief.moment())
+      top_line(debrief_title(debrief), app.level, debrief.moment())
   }
 
   frame.put(0, 0, line, look.sign)
 }
 
-fn debrief_title(app: App, debrief: Debrief) -> Text {
+fn debrief_title(debrief: Debrief) -> Text {
   if debrief.shows_hers { return "DEBRIEF: {rival.name}'s shift" }
-  if app.first_try is none { "DEBRIEF: your shift" } else { "DEBRIEF: your practice" }
+  if debrief.mine.is_practice { "DEBRIEF: your practice" } else { "DEBRIEF: your shift" }
 }
 
 fn top_line(name: Str, level: Level, shift: Shift) -> Text {

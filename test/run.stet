@@ -51,6 +51,12 @@ fn main() {
   terminal.add(" ".repeat(150).bytes)
   wait_for(terminal, edit screen, "On your first try, you loaded 0.")
 
+  // The first try is still there to look at.
+  terminal.add("b".bytes)
+  wait_for(terminal, edit screen, "DEBRIEF: your shift  05:00")
+  terminal.add("\x1b".bytes)
+  wait_for(terminal, edit screen, "b first try")
+
   // Replay it, and clock off with all of it still to come.
   terminal.add("rq".bytes)
   wait_for(terminal, edit screen, "e clock off")
