@@ -697,3 +697,17 @@ test "no practices, from either debrief, change or lose a turn of my first try" 
     expect game.app == results
   }
 }
+
+test "a park or a release in a lane that's just like hers is the same move" {
+  var game = Game.new(1)
+  (keys, story) = each(
+    ("23qeg", "You parked LIS in lane 2. Marijke would have done the same."),
+    ("23qeg" + right, "You parked LIS in lane 3. Marijke would have parked LIS in lane 2."),
+    (
+      "12" + " ".repeat(21) + "sqeg" + keys_to(23),
+      "You released lane 2. Marijke would have done the same.",
+    ),
+  )
+
+  expect move_row(game.press("1" + keys)) == story
+}
