@@ -3,7 +3,8 @@ import random
 import extra/term_ui as ui
 import ./app { App }
 import ./hall_view { park_keys, release_keys }
-import ./history { History }
+import ./helpers { shift_of }
+import ./history { History, Step }
 import ./timetable { Level }
 import ./view
 
@@ -170,6 +171,27 @@ fn shift_on(screen: Str) -> List<Text> {
   [lines[0].words().list().last_items(10).join(" ")] + lines[1..13] + lines[14..22]
 }
 
+// The flights of the bags on the loop and in the lanes just after a move, whichever lane is which.
+fn outcome(shift: Shift, move: Move) -> List<List<Size>> {
+  var hall = copy shift.hall
+  match move {
+    :park(lane) => hall.park(lane)
+    :release(lane) => hall.release(lane)
+    :wait => {}
+  }
+
+  lanes = hall.lanes.map(bags => bags.map(bag => bag.flight))
+  lanes.sorted() + [hall.circling.map(bag => bag.flight)]
+}
+
+// Marijke has something to correct just if her move would have left the bags differently.
+fn fair_story(shift: Shift, move: Move) -> Text {
+  advice = rival.choose(shift)
+  is_same = outcome(shift, advice) == outcome(shift, move)
+  instead = if is_same { "done the same" } else { describe(advice, shift) }
+  "You {describe(move, shift)}. Marijke would have {instead}."
+}
+
 test "the debrief shows each turn as I saw it, and ends on the results' scores" (
   level: Level,
   seed: u64,
@@ -187,10 +209,7 @@ test "the debrief shows each turn as I saw it, and ends on the results' scores" 
     overview = game.press("v")
     expect top(overview) == top(screen) and overview.lines()[1..23] == turn.overview.lines()[1..23]
     expect game.press(escape) == screen
-    advice = rival.choose(turn.shift)
-    instead = if advice == turn.move { "done the same" } else { describe(advice, turn.shift) }
-    expect move_row(screen)
-      == "You {describe(turn.move, turn.shift)}. Marijke would have {instead}."
+    expect move_row(screen) == fair_story(turn.shift, turn.move)
     expect game.press(escape) == results
   }
 
@@ -710,4 +729,22 @@ test "a park or a release in a lane that's just like hers is the same move" {
   )
 
   expect move_row(game.press("1" + keys)) == story
+}
+
+test "whatever the lanes hold, a move is corrected just if hers would have turned out differently" (
+  seed: u64,
+) {
+  // With two flights and few bags, lanes are often alike, or differ only in order or in length.
+  var rng = random.new(seed)
+  lanes = [0, 1, 2, 3].flat_map(lane => List.filled(rng.below(4), lane))
+  flights = List.filled_by(2, _ => (Size(rng.below(24)), Size(30)))
+  var shift = shift_of(flights, List.filled_by(lanes.size + 1, _ => (Size(0), Size(rng.below(2)))))
+  for lane in lanes { shift.play(:park(lane)) }
+
+  for move in [0, 1, 2, 3].flat_map(lane => [Move.park(lane), :release(lane)]) + [:wait] {
+    var end = copy shift
+    end.play(move) catch _ { continue }
+    history = History { steps: [Step { shift: Frozen.of(shift), move }], end }
+    expect move_story(Debrief.new(history, history)) == fair_story(shift, move)
+  }
 }
