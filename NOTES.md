@@ -21,6 +21,7 @@ None.
 15. No practice changes or loses my first try's score or any of its turns, until I start a new shift or go to the menu. Practice never passes for a first try.
 16. After I clock off, loaded and missed add up to all of the shift's bags, in the score and for each flight.
 17. Clocking off never gives me a better score than I could have got by playing on.
+18. Marijke "would have done the same" exactly when her move and mine differ at most in which of two identical lanes they use. Lanes are identical if they hold bags for the same flights in the same order, or are both empty.
 
 ## Other rules
 - A turn is five minutes on the clock, which starts at 05:00. A flight is open for nine turns, unless a delay holds it open.
@@ -41,5 +42,4 @@ None.
 - In the debrief and in practice, the top line says so in place of the game's name. The debrief of a practice calls it "your practice", and that of my first try "your shift", even after practice.
 - In the debrief's overview, only Esc, v and q work.
 - The debrief says why x or Enter did nothing until I move to another turn or shift.
-- Marijke "would have done the same" only if she'd have chosen the same lane too.
 - Past the end of the shorter shift, the debrief still counts turns by the longer one. So Left may take several presses to move the shorter one off its end, where it still names the flights that closed on its last turn.

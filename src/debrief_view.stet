@@ -1,6 +1,7 @@
 // Draws what the debrief says about a turn, in the two rows that a shift leaves free.
 import extra/tui { Frame, Run }
 import ./debrief { Debrief, Obstacle }
+import ./hall { Lane }
 import ./look
 import ./rival
 import ./shift { Move, Shift }
@@ -49,8 +50,26 @@ fn move_story(debrief: Debrief) -> Text {
     return "You clocked off. {rival.name} would have {describe(advice, shift)}."
   }
 
-  instead = if advice == move { "done the same" } else { describe(advice, shift) }
+  instead = if is_same_move(advice, move, shift) {
+    "done the same"
+  } else {
+    describe(advice, shift)
+  }
+
   "You {describe(move, shift)}. {rival.name} would have {instead}."
+}
+
+// It makes no difference which of two identical lanes a move uses.
+fn is_same_move(one: Move, other: Move, shift: Shift) -> Bool {
+  match (one, other) {
+    (:park(lane), :park(other_lane)) | (:release(lane), :release(other_lane)) =>
+      flights_in(lane, shift) == flights_in(other_lane, shift)
+    else => one == other
+  }
+}
+
+fn flights_in(lane: Lane, shift: Shift) -> List<Size> {
+  shift.hall.lanes[lane].map(bag => bag.flight)
 }
 
 fn describe(move: Move, shift: Shift) -> Text {
