@@ -592,3 +592,24 @@ test "no keys break the game, and the score always adds up" (seed: u64, choices:
     expect counted == timetable.plan(app.level, app.seed).arrivals.size
   }
 }
+
+test "with Caps Lock on, I can release a lane, look, answer the question and open the debrief" {
+  var app = App.new(1)
+  released = type_keys(edit app, "111A")
+  expect released.contains("05:15") and app.shift.hall.lanes[0].is_empty()
+  expect type_keys(edit app, "V").contains("back to the shift")
+  expect type_keys(edit app, "V") == released
+  expect type_keys(edit app, "Q").contains("Abandon this shift?")
+  expect type_keys(edit app, "N") == released
+  expect type_keys(edit app, "QE").contains("Shift 1 is over.")
+  expect type_keys(edit app, "G").contains("DEBRIEF: your shift")
+}
+
+test "on a terminal that's too small, Q asks, E and M do nothing, and Y quits" {
+  var app = App.new(1)
+  _ = type_keys(edit app, "1")
+  before = copy app
+  expect not quits(edit app, "QQ", (60, 20))
+  expect type_keys(edit app, "EM", (60, 20)).contains("Abandon this shift?")
+  expect app == App { ..before, page: :leaving } and quits(edit app, "Y", (60, 20))
+}
