@@ -613,3 +613,41 @@ test "on a terminal that's too small, Q asks, E and M do nothing, and Y quits" {
   expect type_keys(edit app, "EM", (60, 20)).contains("Abandon this shift?")
   expect app == App { ..before, page: :leaving } and quits(edit app, "Y", (60, 20))
 }
+
+// The game after one key, what it then shows, and whether it has quit.
+fn after_key(take app: App, key: Char, size: (Int, Int)) -> (App, Text, Bool) {
+  var session = ui.Session.new(size)
+  screen = resize_and_type(edit session, edit app, size, "{key}")
+  (app, screen, session.has_quit())
+}
+
+test "each capital letter does just what its small letter does, on every page and at any size" {
+  // Every lane has a bag, so that each release is a different move.
+  shift = "1" + " ".repeat(12) + "1234"
+  pages = ["", "v", "?", "q", "qe", "qeg", "qegv", "qeg\r", "qeg\rqe", "qeg\rqeb"]
+  var app = App.new(1)
+  _ = type_keys(edit app, each([""] + pages.map(keys => shift + keys)))
+  for size in [(80, 24), (60, 20)] {
+    for letter in "abcdefghijklmnopqrstuvwxyz".chars {
+      expect after_key(app, letter.upper_ascii(), size) == after_key(app, letter, size)
+    }
+  }
+}
+
+test "Caps Lock makes no difference, wherever the keys lead" (seed: u64, choices: List<u8>) {
+  set_time_limit(120s)
+  var app = App.new(seed), session = ui.Session.new((80, 24))
+  _ = resize_and_type(edit session, edit app, (80, 24), "")
+  for choice in choices.first_items(30) {
+    events = session.active_events()
+    event = events[choice % events.size]
+    if event is :key(:char(key), :plain) {
+      expect after_key(app, key.upper_ascii(), (80, 24))
+        == after_key(app, key.lower_ascii(), (80, 24))
+    }
+
+    session.send_event(event)
+    _ = resize_and_type(edit session, edit app, (80, 24), "")
+    if session.has_quit() { return }
+  }
+}
