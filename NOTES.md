@@ -15,13 +15,14 @@ None.
 9. The overview shows each waiting and each circling bag exactly once, in its true order, and never disagrees with the main screen. It fits 80 by 24 with every flight and bag of the largest shift.
 10. The overview gives away no bag beyond the preview, and no delay that hasn't been announced.
 11. Looking at the overview, resizing, or answering no costs no turn and changes nothing in the shift.
-12. The key q alone never ends a shift that's under way, at any size.
+12. The key q or Q alone never ends a shift that's under way, at any size.
 13. The debrief shows each turn exactly as it really stood, and both shifts end on their scores in the results. Looking changes neither.
 14. If I take over and make the same moves again, the shift ends exactly as it did.
 15. No practice changes or loses my first try's score or any of its turns, until I start a new shift or go to the menu. Practice never passes for a first try.
 16. After I clock off, loaded and missed add up to all of the shift's bags, in the score and for each flight.
 17. Clocking off never gives me a better score than I could have got by playing on.
 18. Marijke "would have done the same" exactly when her move and mine differ at most in which of two identical lanes they use. Lanes are identical if they hold bags for the same flights in the same order, or are both empty.
+19. A capital letter always does what its small letter does, on every screen and at any size.
 
 ## Other rules
 - A turn is five minutes on the clock, which starts at 05:00. A flight is open for nine turns, unless a delay holds it open.

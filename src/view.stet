@@ -42,6 +42,15 @@ fn small_terminal_text(page: Page) -> Text {
   "The game needs {look.columns} columns and {look.rows} rows. Press q to quit."
 }
 
+// Every character key is read through this, so that Caps Lock makes no difference.
+fn is_typed(key: Char) -> Bool {
+  ui.is_pressed(:char(key)) or ui.is_pressed(:char(key.upper_ascii()))
+}
+
+spec fn was_typed(small: Char, capital: Char) -> Bool {
+  ui.is_pressed(key: :char(small)) returned true or ui.is_pressed(key: :char(capital)) returned true
+}
+
 spec fn is_under_way(page: Page) -> Bool {
   page is not :menu | :results(_) | :debrief(_) | :debrief_overview(_)
 }
@@ -54,18 +63,15 @@ fn handle_quitting(edit app: App) {
 
   // During a shift, the game quits only at a y, and only if the question was already up.
   claim before ui.quit() {
-    not is_under_way(old app.page)
-      or (old app.page is :leaving and ui.is_pressed(key: :char('y')) returned true)
+    not is_under_way(old app.page) or (old app.page is :leaving and was_typed('y', 'Y'))
   }
 
   match app.page {
-    :menu | :results(_) | :debrief(_) | :debrief_overview(_) => if ui.is_pressed(:char('q')) {
-      ui.quit()
-    }
-    :playing | :overview | :help => if ui.is_pressed(:char('q')) { app.page = :leaving }
+    :menu | :results(_) | :debrief(_) | :debrief_overview(_) => if is_typed('q') { ui.quit() }
+    :playing | :overview | :help => if is_typed('q') { app.page = :leaving }
     :leaving => {
-      if ui.is_pressed(:char('y')) { ui.quit() }
-      if ui.is_pressed(:escape) or ui.is_pressed(:char('n')) { app.page = :playing }
+      if is_typed('y') { ui.quit() }
+      if ui.is_pressed(:escape) or is_typed('n') { app.page = :playing }
     }
   }
 }
@@ -89,16 +95,14 @@ fn handle_keys(edit app: App) {
   }
 
   // The player only clocks off at an e, and only if the question was already up.
-  claim before App.clock_off(_) {
-    old app.page is :leaving and ui.is_pressed(key: :char('e')) returned true
-  }
+  claim before App.clock_off(_) { old app.page is :leaving and was_typed('e', 'E') }
 
   // There's no debrief while a shift is under way.
   claim if is_under_way(old app.page) { debrief_on(app.page) is none }
 
   // A debrief opens on the first try at a b, and otherwise on the shift as it was just played.
   claim if old app.page is :results(_) and debrief_on(app.page) is some(opened) {
-    if ui.is_pressed(key: :char('b')) returned true {
+    if was_typed('b', 'B') {
       old app.first_try == opened.mine
     } else {
       opened.mine.steps == old app.steps
@@ -135,28 +139,28 @@ fn handle_keys(edit app: App) {
     :menu => handle_menu(edit app)
     :playing => {
       handle_moves(edit app)
-      if ui.is_pressed(:char('v')) { app.page = :overview }
-      if ui.is_pressed(:char('?')) { app.page = :help }
+      if is_typed('v') { app.page = :overview }
+      if is_typed('?') { app.page = :help }
     }
-    :overview => if ui.is_pressed(:escape) or ui.is_pressed(:char('v')) { app.page = :playing }
-    :help => if ui.is_pressed(:escape) or ui.is_pressed(:char('?')) { app.page = :playing }
+    :overview => if ui.is_pressed(:escape) or is_typed('v') { app.page = :playing }
+    :help => if ui.is_pressed(:escape) or is_typed('?') { app.page = :playing }
     // The keys that make moves do nothing on these pages, so that one too many does no harm.
     :leaving => {
-      if ui.is_pressed(:char('e')) { app.clock_off() }
-      if ui.is_pressed(:char('m')) { app.move_on() }
+      if is_typed('e') { app.clock_off() }
+      if is_typed('m') { app.move_on() }
     }
     :results(hers) => {
-      if ui.is_pressed(:char('g')) {
+      if is_typed('g') {
         app.page = :debrief(Debrief.new(app.history(), hers))
-      } else if app.first_try is some(first_try) and ui.is_pressed(:char('b')) {
+      } else if app.first_try is some(first_try) and is_typed('b') {
         app.page = :debrief(Debrief.new(first_try, hers))
       }
 
-      if ui.is_pressed(:char('r')) { app.start(app.level) }
-      if ui.is_pressed(:char('m')) { app.move_on() }
+      if is_typed('r') { app.start(app.level) }
+      if is_typed('m') { app.move_on() }
     }
     :debrief(_) => handle_debrief(edit app)
-    :debrief_overview(debrief) => if ui.is_pressed(:escape) or ui.is_pressed(:char('v')) {
+    :debrief_overview(debrief) => if ui.is_pressed(:escape) or is_typed('v') {
       app.page = :debrief(debrief)
     }
   }
@@ -164,17 +168,17 @@ fn handle_keys(edit app: App) {
 
 fn handle_menu(edit app: App) {
   for at, level in Level.all {
-    if ui.is_pressed(:char(level_keys[at])) { app.start(level) }
+    if is_typed(level_keys[at]) { app.start(level) }
   }
 }
 
 fn handle_moves(edit app: App) {
   for lane in 0..lane_count {
-    if ui.is_pressed(:char(park_keys[lane])) { app.play(:park(lane)) }
-    if ui.is_pressed(:char(release_keys[lane])) { app.play(:release(lane)) }
+    if is_typed(park_keys[lane]) { app.play(:park(lane)) }
+    if is_typed(release_keys[lane]) { app.play(:release(lane)) }
   }
 
-  if ui.is_pressed(:char(' ')) { app.play(:wait) }
+  if is_typed(' ') { app.play(:wait) }
 }
 
 fn handle_debrief(edit app: App) {
@@ -184,8 +188,8 @@ fn handle_debrief(edit app: App) {
   if ui.is_pressed(:down) { debrief.go_by(10) }
   if ui.is_pressed(:up) { debrief.go_by(-10) }
   if ui.is_pressed(:tab) { debrief.switch_shift() }
-  if ui.is_pressed(:char('x')) { debrief.go_to_next_miss() }
-  if ui.is_pressed(:char('v')) {
+  if is_typed('x') { debrief.go_to_next_miss() }
+  if is_typed('v') {
     app.page = :debrief_overview(debrief)
   } else if ui.is_pressed(:escape) {
     app.page = :results(debrief.hers)
