@@ -1,5 +1,6 @@
 // A Session runs the view with no terminal.
 import random
+import extra/tui { Run, Style }
 import ./flight { City }
 import ./hall { Bag }
 import ./helpers { shift_of }
@@ -650,4 +651,24 @@ test "Caps Lock makes no difference, wherever the keys lead" (seed: u64, choices
     _ = resize_and_type(edit session, edit app, (80, 24), "")
     if session.has_quit() { return }
   }
+}
+
+// The style of each airport code in this row, from left to right.
+fn code_styles(row: [Run]) -> List<(Text, Style)> {
+  row
+    .filter(run => City.all.any(city => city.code == run.text.trim()))
+    .map(run => (Text(run.text.trim()), run.style))
+}
+
+test "the preview shows each code as the board does" {
+  var app = App.new(1)
+  screen = type_keys(edit app, "1" + " ".repeat(8))
+  expect line_with(screen, "Coming").trim()
+    == "Coming    IST in 2    BON in 5    BON in 6    MAD in 7    MAD in 7"
+
+  rows = picture(app).runs()
+  board = rows[2..12].flat_map(row => code_styles(row))
+  coming = code_styles(rows[hall_row])
+  expect coming.size == 5
+  for code in coming { expect board.has(code) }
 }
