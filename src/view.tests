@@ -672,3 +672,46 @@ test "the preview shows each code as the board does" {
   expect coming.size == 5
   for code in coming { expect board.has(code) }
 }
+
+// The relative luminance, as WCAG defines it, of one of the 240 colors that no theme changes.
+fn luminance(number: Int) -> F64 {
+  expect number >= 16
+  cube = [0, 95, 135, 175, 215, 255]
+  at = number - 16
+  levels = if at < 216 {
+    [cube[at / 36], cube[at / 6 % 6], cube[at % 6]]
+  } else {
+    [8 + 10 * (at - 216); 3]
+  }
+
+  light = levels.map(level => {
+    part = F64(level) / 255.0
+    if part <= 0.04045 { part / 12.92 } else { ((part + 0.055) / 1.055).pow(2.4) }
+  })
+
+  0.2126 * light[0] + 0.7152 * light[1] + 0.0722 * light[2]
+}
+
+// Text either leaves both of its colors to the terminal's theme, or fixes both, far enough apart.
+fn is_readable(style: Style) -> Bool {
+  match (style.color, style.background) {
+    (:numbered(ink), :numbered(paper)) => {
+      (one, other) = (luminance(ink) + 0.05, luminance(paper) + 0.05)
+      one / other >= 4.5 or other / one >= 4.5
+    }
+    (color, background) => color is not :numbered(_) | :rgb(_, _, _) and background is :usual
+  }
+}
+
+test "all but the bars can be read on any background, on every page" (level: Level, seed: u64) {
+  set_time_limit(120s)
+  var app = App.new(seed), rng = random.new(seed)
+  choices = ["1", "2", "3", "4", "1", "2", "a", "s", " ", " "]
+  moves = List.filled_by(rng.below(45), _ => choices[rng.below(choices.size)]).join("")
+  for keys in ["", "{level_keys[Int(level)]}{moves}", "v", "v?", "q", "e", "g\rqe", "bx", "v"] {
+    _ = type_keys(edit app, keys)
+    for run in picture(app).runs().flat_map(row => row) {
+      expect is_readable(run.style) or run.text.chars.all(char => char is '■' | '□' | ' ')
+    }
+  }
+}
