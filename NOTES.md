@@ -27,6 +27,7 @@ None.
 ## Other rules
 - A turn is five minutes on the clock, which starts at 05:00. A flight is open for nine turns, unless a delay holds it open.
 - A delay moves a flight's opening and its closing. If the flight opens before the delay takes effect, it stays open, and only its closing moves.
+- The preview shows each bag's code as the board does, dark on its flight's color.
 - A bag in the preview isn't waiting yet. It exists from the turn that it checks in.
 - A waiting bag can't go straight to its flight, even an open one.
 - A stored bag stays in its lane when its flight closes. It counts as missed when it reaches the sorter, or when the shift ends.

@@ -82,10 +82,9 @@ fn draw_whole_belt(
 fn draw_preview(edit frame: Frame, row: Int, shift: Shift) {
   if shift.preview().is_empty() { frame.put(belt_column, row, " no more bags", look.faint) }
   for at, arrival in shift.preview() {
-    column = belt_column + 1 + at * 2 * bag_width
-    style = Style { color: look.flight_color(arrival.flight), bold: true }
-    frame.put(column, row, shift.flights[arrival.flight].city.code, style)
-    frame.put(column + 4, row, "in {arrival.turn - shift.now}", look.faint)
+    column = belt_column + at * 2 * bag_width
+    frame.put(column, row, " {shift.flights[arrival.flight].city.code} ", look.tag(arrival.flight))
+    frame.put(column + 5, row, "in {arrival.turn - shift.now}", look.faint)
   }
 }
 
