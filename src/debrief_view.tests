@@ -748,3 +748,21 @@ test "whatever the lanes hold, a move is corrected just if hers would have turne
     expect move_story(Debrief.new(history, history)) == fair_story(shift, move)
   }
 }
+
+test "Left and Up count back from the end of her shift, and Tab swaps on the new turn" {
+  var game = Game.new(1)
+  expect is_hers_at(game.press("1" + " ".repeat(58) + "g" + down.repeat(6) + tab), "09:20")
+  expect is_mine_at(game.press(tab), "09:50")
+  expect is_hers_at(game.press(tab + left), "09:15")
+  expect is_mine_at(game.press(tab), "09:15")
+  expect is_hers_at(game.press(down + tab + up), "08:30")
+}
+
+test "Left and Up count back from the end of my shift if it was the shorter" {
+  var game = short_shift()
+  _ = game.press("g")
+  :debrief(debrief) = game.app.page else panic("there's no debrief")
+  game.app.page = :debrief(Debrief.new(debrief.hers, debrief.mine))
+  (key, time) = each((left, "09:15"), (up, "08:30"))
+  expect is_mine_at(game.press(down.repeat(6) + key), time) and is_hers_at(game.press(tab), time)
+}
