@@ -14,13 +14,25 @@ pub type Debrief {
   // Why the last key did nothing, if it needs saying.
   pub readonly obstacle: Obstacle? = none,
 }
+  claim @turn <= max(@mine.steps.size, @hers.steps.size)
   // Looking changes neither shift.
   claim every method { @mine == old @mine and @hers == old @hers }
+  // Nothing goes back without showing it, unless the first turn was already shown.
+  claim every method {
+    if @turn < old @turn {
+      @shown_turn() < (old self).shown_turn() or @shown_turn() == 0
+    }
+  }
 
 pub fn Debrief.new(take mine: History, take hers: History) -> Debrief { Debrief { mine, hers } }
 
 fn Debrief.shown(self) -> read History {
   if @shows_hers { @hers } else { @mine }
+}
+
+// The turn that the shown shift is at, which is never past its end.
+spec fn Debrief.shown_turn(self) -> Int {
+  min(@turn, if @shows_hers { @hers.steps.size } else { @mine.steps.size })
 }
 
 // The shift that's shown, as it stood on this turn.
@@ -30,6 +42,12 @@ pub fn Debrief.next_move(self) -> Move? { @shown().move_at(@turn) }
 
 // Stops at the first turn, and at the end of the longer shift.
 pub fn Debrief.go_by(edit self, turns: Int) {
+  // Going back counts from what's shown, and takes both shifts to the same turn.
+  claim if turns < 0 { @turn == max((old self).shown_turn() + turns, 0) }
+  claim if turns >= 0 {
+    @turn == min(old @turn + turns, max(@mine.steps.size, @hers.steps.size))
+  }
+
   @turn = (@turn + turns).clamp(0, max(@mine.steps.size, @hers.steps.size))
   @obstacle = none
 }
