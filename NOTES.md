@@ -44,4 +44,4 @@ None.
 - In the debrief and in practice, the top line says so in place of the game's name. The debrief of a practice calls it "your practice", and that of my first try "your shift", even after practice.
 - In the debrief's overview, only Esc, v and q work.
 - The debrief says why x or Enter did nothing until I move to another turn or shift.
-- Past the end of the shorter shift, the debrief still counts turns by the longer one. So Left may take several presses to move the shorter one off its end, where it still names the flights that closed on its last turn.
+- Past the end of the shorter shift, Right, Down and Tab still count turns by the longer one. The shorter one stays at its end, where it still names the flights that closed on its last turn.

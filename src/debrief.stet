@@ -48,7 +48,8 @@ pub fn Debrief.go_by(edit self, turns: Int) {
     @turn == min(old @turn + turns, max(@mine.steps.size, @hers.steps.size))
   }
 
-  @turn = (@turn + turns).clamp(0, max(@mine.steps.size, @hers.steps.size))
+  from = if turns < 0 { min(@turn, @shown().steps.size) } else { @turn }
+  @turn = (from + turns).clamp(0, max(@mine.steps.size, @hers.steps.size))
   @obstacle = none
 }
 
