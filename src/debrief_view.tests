@@ -1,32 +1,10 @@
 // These tests use the debrief as a player would, by its keys and its screen.
 import random
-import extra/term_ui as ui
 import ./app { App }
-import ./hall_view { park_keys, release_keys }
 import ./helpers { shift_of }
 import ./history { History, Step }
+import ./screen_tests/game { Game, down, enter, escape, key_for, left, right, tab, up }
 import ./timetable { Level }
-import ./view
-
-const up = "\x1b[A"
-const down = "\x1b[B"
-const right = "\x1b[C"
-const left = "\x1b[D"
-const tab = "\t"
-const enter = "\r"
-const escape = "\x1b"
-
-type Game { app: App, session: ui.Session }
-
-fn Game.new(seed: u64) -> Game {
-  Game { app: App.new(seed), session: ui.Session.new((80, 24)) }
-}
-
-// Types the keys, and returns the text on the screen after them.
-fn Game.press(edit self, keys: Str) -> Text {
-  @session.send_keys(keys)
-  @session.render((edit provider) => with ui.View = edit provider { view.show(edit @app) }).text()
-}
 
 // The results of a Quiet Tuesday in which two moves are refused, and two bags are parked.
 fn short_shift() -> Game {
@@ -95,16 +73,16 @@ test "the debrief ignores moves, keeps its place on a small terminal, and quits 
   screen = game.press("g" + down)
   expect is_mine_at(screen, "05:50") and game.press(" 1234asdfrmgy?") == screen
 
-  game.session.resize((60, 20))
+  game.resize((60, 20))
   expect game.press(right + enter + tab + "xv" + escape).contains("needs 80 columns")
   if each(true, false) {
-    game.session.resize((80, 24))
+    game.resize((80, 24))
     expect game.press("") == screen
   }
 
-  expect not game.session.has_quit()
+  expect not game.has_quit()
   _ = game.press("q")
-  expect game.session.has_quit()
+  expect game.has_quit()
 }
 
 test "there's no debrief while a shift is under way, or on the menu" {
@@ -130,14 +108,6 @@ test "the debrief tells the move that was made next, and what Marijke would have
   expect move_row(game.press("g" + keys)) == story
 }
 
-fn key_for(move: Move) -> Text {
-  match move {
-    :park(lane) => "{park_keys[lane]}"
-    :release(lane) => "{release_keys[lane]}"
-    :wait => " "
-  }
-}
-
 // A turn of a shift as the player saw it, and the move that was then made.
 data Seen { shift: Shift, screen: Text, overview: Text, move: Move }
 
@@ -155,9 +125,9 @@ fn Game.play_at_random(edit self, seed: u64) -> List<Seen> {
 
     overview = @press("v")
     screen = @press("v")
-    turn = Seen { shift: @app.shift, screen, overview, move }
+    turn = Seen { shift: @shift(), screen, overview, move }
     _ = @press(key_for(move))
-    if @app.shift.now > turn.shift.now { seen.push(turn) }
+    if @shift().now > turn.shift.now { seen.push(turn) }
   }
 
   seen
@@ -213,7 +183,7 @@ test "the debrief shows each turn as I saw it, and ends on the results' scores" 
     expect game.press(escape) == results
   }
 
-  mine = game.app.shift.hall.loaded.size
+  mine = game.shift().hall.loaded.size
   hers = rival.work(timetable.plan(level, seed)).score()
   expect results.contains("You loaded {mine} of") and results.contains("and loaded {hers}.")
   end = game.press("g" + down.repeat(12))
@@ -269,7 +239,7 @@ test "x stops at just the closings of the flights that missed bags, and names ea
   game.app.start(level)
   _ = game.play_at_random(seed)
   shows_hers = seed % 2 == 0
-  end = if shows_hers { rival.work(timetable.plan(level, seed)).end } else { copy game.app.shift }
+  end = if shows_hers { rival.work(timetable.plan(level, seed)).end } else { copy game.shift() }
   var screen = game.press(if shows_hers { "g" + tab } else { "g" })
   for turn in 0..=end.now {
     var named = List<Text>()
@@ -312,9 +282,9 @@ test "v opens the overview of the moment that's shown, and only Esc, v and q wor
 test "q quits at once from the debrief's overview, at any size" {
   var game = short_shift()
   _ = game.press("gv")
-  game.session.resize(each((80, 24), (60, 20)))
+  game.resize(each((80, 24), (60, 20)))
   _ = game.press("q")
-  expect game.session.has_quit()
+  expect game.has_quit()
 }
 
 test "the debrief names all of its keys" {
@@ -392,14 +362,14 @@ test "practice is a shift like any other, and says what it is on every page" {
   expect top(game.press(each("v", "?", "d"))).starts_with("PRACTICE  06:50")
   question = game.press("q")
   expect top(question).starts_with("PRACTICE") and move_row(question) == "Abandon this shift?"
-  expect not game.session.has_quit()
+  expect not game.has_quit()
   expect top(game.press("m1")).starts_with("EARLY BAG LANES  05:00")
 }
 
 test "even a perfect practice gets no verdict" {
   var game = short_shift()
   _ = game.press("g" + enter)
-  while game.app.page is :playing { game.app.play(rival.choose(game.app.shift)) }
+  while game.app.page is :playing { game.app.play(rival.choose(game.shift())) }
   expect report(game.press(""))[1..] == [
     "You loaded 27 of 27 bags.",
     "Marijke worked the same shift, and loaded 27.",
@@ -515,8 +485,8 @@ test "I can clock off before my first move, see all twelve flights, and take ove
     "Marijke worked the same shift, and loaded 47.",
   ]
 
-  expect game.app.shift.flights.size == 12 and screen.lines()[23].contains("g debrief")
-  for at, flight in game.app.shift.flights {
+  expect game.shift().flights.size == 12 and screen.lines()[23].contains("g debrief")
+  for at, flight in game.shift().flights {
     expect screen.lines()[9 + at].trim().starts_with("{flight.city.code}  {flight.city.title}")
   }
 
@@ -571,10 +541,10 @@ test "clocking off on any turn ends a shift as waiting would, with every bag cou
   turn = rng.below(game.app.steps.size)
   _ = game.press("g" + keys_to(turn) + enter)
 
-  var played_on = copy game.app.shift
+  var played_on = copy game.shift()
   while not played_on.is_over() { played_on.play(:wait) }
   results = game.press("qe")
-  expect game.app.shift == played_on and results.contains("clocked off at {look.clock(turn)}.")
+  expect game.shift() == played_on and results.contains("clocked off at {look.clock(turn)}.")
   expect_every_bag_counted(results, game.app)
   expect_replays(game.app)
 
@@ -661,9 +631,9 @@ test "b isn't offered, and does nothing, anywhere but on a practice's results" {
 test "b does nothing on a terminal that's too small" {
   var game = early_night()
   results = game.press("g" + enter + "qe")
-  game.session.resize((60, 20))
+  game.resize((60, 20))
   _ = game.press("b")
-  game.session.resize((80, 24))
+  game.resize((80, 24))
   expect game.press("") == results
 }
 
@@ -706,7 +676,7 @@ test "no practices, from either debrief, change or lose a turn of my first try" 
     source = game.on_record()
     turn = rng.below(source.clocked_off.map(last => last + 1) else source.steps.size)
     _ = game.press(keys_to(turn) + enter)
-    expect game.app.shift == source.at(turn) and game.app.steps == source.steps[..turn]
+    expect game.shift() == source.at(turn) and game.app.steps == source.steps[..turn]
     game.end_somehow(edit rng)
 
     results = copy game.app

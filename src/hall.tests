@@ -1,4 +1,4 @@
-fn tags(bags: [Bag]) -> List<Size> { bags.map(bag => bag.tag) }
+import ./helpers { tags }
 
 fn hall_with(waiting: Int) -> Hall {
   var hall = Hall.new()

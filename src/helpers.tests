@@ -1,5 +1,6 @@
-// Small shifts for the tests of several modules.
+// Helpers for the tests of several modules.
 import ./flight { City, Window }
+import ./hall { Bag }
 import ./shift { Arrival, Delay, Departure, Move, Plan, Shift }
 
 // Flights are given as (opens, closes), and bags as (turn, flight).
@@ -16,3 +17,5 @@ pub fn shift_of(flights: [(Size, Size)], bags: [(Size, Size)], delays: [Delay] =
 pub fn play_all(edit shift: Shift, moves: [Move]) {
   for move in moves { shift.play(move) }
 }
+
+pub fn tags(bags: [Bag]) -> List<Size> { bags.map(bag => bag.tag) }

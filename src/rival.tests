@@ -1,11 +1,9 @@
 import random
-import extra/term_ui as ui
-import ./app { App }
 import ./flight { Window }
 import ./helpers { shift_of }
+import ./screen_tests/game { Game }
 import ./shift { Delay }
 import ./timetable { Level }
-import ./view
 
 test "she keeps flights apart, and waits for one to open" {
   var shift = shift_of([(6, 9), (20, 23)], [(0, 0), (0, 1), (0, 0)])
@@ -31,15 +29,12 @@ test "she can't see a delay that hasn't been announced, or a bag beyond the prev
   }
 }
 
-fn screen_of(shift: Shift) -> Text {
-  var app = App { level: :holiday, seed: 0, shift }, session = ui.Session.new((80, 24))
-  session.render((edit provider) => with ui.View = edit provider { view.show(edit app) }).text()
-}
-
 // She works both shifts for as long as a player couldn't tell them apart, and has to make the same
 // moves in each. Returns how many turns that was.
 fn expect_same_moves(take one: Shift, take other: Shift) -> Int {
-  while not one.is_over() and screen_of(one) == screen_of(other) {
+  while not one.is_over() {
+    var one_game = Game.playing(one), other_game = Game.playing(other)
+    if one_game.press("") != other_game.press("") { break }
     move = choose(one)
     expect choose(other) == move
     one.play(move)

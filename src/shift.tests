@@ -1,6 +1,4 @@
-import ./helpers { play_all, shift_of }
-
-fn tags(bags: [Bag]) -> List<Size> { bags.map(bag => bag.tag) }
+import ./helpers { play_all, shift_of, tags }
 
 test "a released bag is loaded if its flight is open, and otherwise comes back" {
   var shift = shift_of([(2, 9), (20, 28)], [(0, 0), (0, 1)])
