@@ -3,26 +3,11 @@ import random
 import ./app { App }
 import ./helpers { shift_of }
 import ./history { History, Step }
-import ./screen_tests/game { Game, down, enter, escape, key_for, left, right, tab, up }
+import ./screen_tests/game {
+  Game, down, early_night, enter, escape, expect_replays, is_hers_at, is_mine_at, keys_to, left,
+  move_row, progress_row, report, right, shift_on, short_shift, tab, top, up,
+}
 import ./timetable { Level }
-
-// The results of a Quiet Tuesday in which two moves are refused, and two bags are parked.
-fn short_shift() -> Game {
-  var game = Game.new(1)
-  screen = game.press("1a111" + " ".repeat(56))
-  expect screen.contains("09:50") and screen.contains("You loaded 0 of 27 bags.")
-  game
-}
-
-fn top(screen: Str) -> Text { screen.lines()[0].trim() }
-
-fn is_mine_at(screen: Str, time: Str) -> Bool {
-  top(screen).starts_with("DEBRIEF: your shift  {time}")
-}
-
-fn is_hers_at(screen: Str, time: Str) -> Bool {
-  top(screen).starts_with("DEBRIEF: Marijke's shift  {time}")
-}
 
 test "the debrief opens at my first turn, and shows no delay before it was announced" {
   var game = short_shift()
@@ -92,8 +77,6 @@ test "there's no debrief while a shift is under way, or on the menu" {
   expect game.press("gx" + tab + enter + left) == screen and game.app == before
 }
 
-fn move_row(screen: Str) -> Text { screen.lines()[22].trim() }
-
 test "the debrief tells the move that was made next, and what Marijke would have done" {
   var game = short_shift()
   (keys, story) = each(
@@ -106,39 +89,6 @@ test "the debrief tells the move that was made next, and what Marijke would have
   )
 
   expect move_row(game.press("g" + keys)) == story
-}
-
-// A turn of a shift as the player saw it, and the move that was then made.
-data Seen { shift: Shift, screen: Text, overview: Text, move: Move }
-
-// Plays to the end with random keys, of which many are refused. Drawing every turn would be slow,
-// so this looks at only some of them, and returns those.
-fn Game.play_at_random(edit self, seed: u64) -> List<Seen> {
-  var rng = random.new(seed), seen = List<Seen>()
-  while @app.page is :playing {
-    lane = rng.below(4)
-    move = [Move.park(lane), :park(lane), :park(lane), :release(lane), :wait][rng.below(5)]
-    if rng.below(10) > 0 {
-      @app.play(move)
-      continue
-    }
-
-    overview = @press("v")
-    screen = @press("v")
-    turn = Seen { shift: @shift(), screen, overview, move }
-    _ = @press(key_for(move))
-    if @shift().now > turn.shift.now { seen.push(turn) }
-  }
-
-  seen
-}
-
-fn keys_to(turn: Int) -> Text { down.repeat(turn / 10) + right.repeat(turn % 10) }
-
-// All that a screen shows of a shift: the time, the level, the score, the board and the hall.
-fn shift_on(screen: Str) -> List<Text> {
-  lines = screen.lines().map(line => Text(line))
-  [lines[0].words().list().last_items(10).join(" ")] + lines[1..13] + lines[14..22]
 }
 
 // The flights of the bags on the loop and in the lanes just after a move, whichever lane is which.
@@ -191,8 +141,6 @@ test "the debrief shows each turn as I saw it, and ends on the results' scores" 
   expect top(game.press(tab)).contains("Loaded {hers} ")
   expect game.press(escape) == results and game.app == before
 }
-
-fn progress_row(screen: Str) -> Text { screen.lines()[13].trim() }
 
 test "x goes to each flight that left bags behind, counting those still in a lane" {
   var game = short_shift()
@@ -317,11 +265,6 @@ fn practice() -> Game {
   game
 }
 
-// The lines of the results that are above the flights.
-fn report(screen: Str) -> List<Text> {
-  screen.lines()[1..9].filter(line => not line.is_blank()).map(line => Text(line.trim()))
-}
-
 test "Enter plays on as practice, whose results give three scores and no verdict" {
   var game = practice()
   screen = game.press("")
@@ -404,17 +347,6 @@ test "after any practice, the same moves end a shift as they did, and the first 
   }
 }
 
-// Playing the recorded moves from the start has to pass through each recorded turn.
-fn expect_replays(app: App) {
-  var shift = Shift.new(timetable.plan(app.level, app.seed))
-  for step in app.steps {
-    expect step.shift.value == shift
-    shift.play(step.move)
-  }
-
-  expect shift == app.shift
-}
-
 test "no keys break the debrief or practice, or lose track of the shift" (choices: List<u8>) {
   set_time_limit(120s)
   var game = short_shift()
@@ -425,13 +357,6 @@ test "no keys break the debrief or practice, or lose track of the shift" (choice
   for choice in choices.first_items(12) { _ = game.press(keys[choice % keys.size]) }
   expect_replays(game.app)
   expect game.app.first_try is none or game.app.first_try == first_try
-}
-
-// The results of a Quiet Tuesday in which I load two bags, and clock off at 07:00.
-fn early_night() -> Game {
-  var game = Game.new(1)
-  expect game.press("111" + " ".repeat(20) + "a qe").contains("You clocked off at 07:00.")
-  game
 }
 
 test "the turns before I clocked off are as I played them, and Esc goes back to the same results" {

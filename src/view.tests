@@ -4,13 +4,9 @@ import ./flight { City }
 import ./hall { Bag }
 import ./helpers { shift_of }
 import ./rival
-import ./screen_tests/game { Game, escape, key_for }
+import ./screen_tests/game { Game, escape, key_for, line_with, marked_bags }
 import ./shift { Delay, Shift }
 import ./timetable { Level }
-
-fn line_with(screen: Str, text: Str) -> Text {
-  screen.lines().first_where(line => line.contains(text)) else panic("no {text} in\n{screen}")
-}
 
 test "the board counts down to a flight's opening and its closing, and then drops it" {
   var game = Game.playing(shift_of([(2, 5), (20, 28)], [(0, 0), (0, 0), (0, 1)]))
@@ -64,19 +60,6 @@ test "a lane shows its first bag by the way out, and what releasing it now would
   var game = Game.playing(shift_of([(0, 2), (3, 9), (20, 28)], [(0, 0), (0, 1), (0, 2), (0, 1)]))
   expect line_with(game.press("222"), "2►").trim()
     == "│         ├─2►   ·     ·     ·    CUR↺  BON✓  ATH✗ ►s─┤  1 load 1 back 1 miss"
-}
-
-// The bags that are drawn on a line with a mark, from left to right, such as "ATH✓".
-fn marked_bags(line: Str) -> List<Text> {
-  chars = line.char_list()
-  var found = List<Text>()
-  for at, char in chars {
-    if char is '✓' | '↺' | '✗' {
-      found.push("{chars[at - 3]}{chars[at - 2]}{chars[at - 1]}{char}")
-    }
-  }
-
-  found
 }
 
 // What the screen showed for a bag, and the turn by which that should have happened.
