@@ -1,12 +1,16 @@
-import ./flight { City }
-import ./helpers { shift_of }
-import ./shift { Delay }
-import ./timetable { Level, Seed }
+// The departure board.
+import extra/tui { Frame }
+import ../board_view
+import ../flight { Turn }
+import ../helpers { shift_of }
+import ../shift { Delay, Shift }
+import ../timetable { Level, Seed }
+import ./game { Game, line_with }
 
 // The ten rows for flights, and the row for news.
 fn rows_of(shift: Shift) -> List<Text> {
   var frame = Frame.new((80, 24))
-  draw(edit frame, 0, shift)
+  board_view.draw(edit frame, 0, shift)
   rows = frame.runs().map(runs => Text(runs.map(run => run.text).join("").trim()))
   expect rows[12..].all(row => row.is_empty())
   rows[1..12]
@@ -21,6 +25,37 @@ fn wait_until(edit shift: Shift, turn: Turn) {
 // The flights close on turns 10, 12, 14 and so on.
 fn twelve_flights(delays: [Delay] = []) -> Shift {
   shift_of(List.filled_by(12, at => (Size(8 + 2 * at), Size(10 + 2 * at))), [(0, 11)], delays)
+}
+
+test "the board counts down to a flight's opening and its closing, and then drops it" {
+  var game = Game.playing(shift_of([(2, 5), (20, 28)], [(0, 0), (0, 0), (0, 1)]))
+  expect line_with(game.press(""), "Athens").trim()
+    == "ATH  Athens    05:10-05:25   2  opens in 2    ··■■■··························"
+  expect line_with(game.press("  "), "Athens").contains("OPEN, 3 left  ■■■·")
+  screen = game.press("   ")
+  expect not screen.contains("Athens") and screen.contains("Loaded 0   Missed 2   To go 1")
+}
+
+test "a delay is on the board for three turns before it reshuffles the flights" {
+  delay = Delay { announced: 1, flight: 0, turns: 9 }
+  var game = Game.playing(shift_of([(5, 8), (9, 12)], [(0, 0)], [delay]))
+  expect not game.press("").contains("DELAY")
+  for left in [3, 2, 1] {
+    screen = game.press(" ")
+    expect screen.lines()[2].contains("Athens    DELAY in {left}")
+    expect screen.lines()[2].contains("□□□······■■■") and screen.contains("ATH by 9 turns")
+  }
+
+  lines = game.press(" ").lines().map(line => Text(line))
+  expect lines[2].contains("Bonaire") and lines[3].contains("Athens    06:10-06:25")
+}
+
+test "a May holiday starts with a full board, which the hall doesn't cover" (seed: u64) {
+  var game = Game.new(seed)
+  screen = game.press("3")
+  lines = screen.lines()
+  for at, flight in game.shift().flights[..10] { expect lines[2 + at].contains(flight.city.title) }
+  expect lines[12].trim() == "and 2 later flights" and lines[14].contains("Coming")
 }
 
 test "the board lists the ten flights that close first, and counts the rest" {
