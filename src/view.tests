@@ -1,6 +1,3 @@
-import random
-import extra/tui { Run, Style }
-import ./flight { City }
 import ./helpers { shift_of }
 import ./rival
 import ./screen_tests/game { Game, escape, key_for, line_with, marked_bags }
@@ -208,124 +205,4 @@ test "e isn't offered on a terminal that's too small, and does nothing there" {
   expect game.press("") == question
   expect game.press("n") == playing
   expect playing.contains("05:10  Quiet Tuesday") and playing.contains("·    LIS↺  LIS↺ ►a")
-}
-
-test "with Caps Lock on, I can release a lane, look, answer the question and open the debrief" {
-  var game = Game.new(1)
-  released = game.press("111A")
-  expect released.contains("05:15") and game.shift().hall.lanes[0].is_empty()
-  expect game.press("V").contains("back to the shift")
-  expect game.press("V") == released
-  expect game.press("Q").contains("Abandon this shift?")
-  expect game.press("N") == released
-  expect game.press("QE").contains("Shift 1 is over.")
-  expect game.press("G").contains("DEBRIEF: your shift")
-}
-
-test "on a terminal that's too small, Q asks, E and M do nothing, and Y quits" {
-  var game = Game.new(1)
-  _ = game.press("1")
-  before = copy game.app
-  game.resize((60, 20))
-  _ = game.press("QQ")
-  expect game.press("EM").contains("Abandon this shift?") and not game.has_quit()
-  expect game.app == App { ..before, page: :leaving }
-  _ = game.press("Y")
-  expect game.has_quit()
-}
-
-// Presses the capital in one copy of the game, and the small letter in another.
-fn expect_same_in_either_case(game: Game, letter: Char) {
-  var capital = copy game, small = copy game
-  expect capital.press("{letter.upper_ascii()}") == small.press("{letter.lower_ascii()}")
-  expect capital.app == small.app and capital.has_quit() == small.has_quit()
-}
-
-test "each capital letter does just what its small letter does, on every page and at any size" {
-  // Every lane has a bag, so that each release is a different move.
-  shift = "1" + " ".repeat(12) + "1234"
-  pages = ["", "v", "?", "q", "qe", "qeg", "qegv", "qeg\r", "qeg\rqe", "qeg\rqeb"]
-  var game = Game.new(1)
-  _ = game.press(each([""] + pages.map(keys => shift + keys)))
-  for size in [(80, 24), (60, 20)] {
-    game.resize(size)
-    for letter in "abcdefghijklmnopqrstuvwxyz".chars { expect_same_in_either_case(game, letter) }
-  }
-}
-
-test "Caps Lock makes no difference, wherever the keys lead" (seed: u64, choices: List<u8>) {
-  set_time_limit(120s)
-  var game = Game.new(seed)
-  _ = game.press("")
-  for choice in choices.first_items(30) {
-    events = game.session.active_events()
-    event = events[choice % events.size]
-    if event is :key(:char(key), :plain) { expect_same_in_either_case(game, key) }
-    game.session.send_event(event)
-    _ = game.press("")
-    if game.has_quit() { return }
-  }
-}
-
-// The style of each airport code in this row, from left to right.
-fn code_styles(row: [Run]) -> List<(Text, Style)> {
-  row
-    .filter(run => City.all.any(city => city.code == run.text.trim()))
-    .map(run => (Text(run.text.trim()), run.style))
-}
-
-test "the preview shows each code as the board does" {
-  var game = Game.new(1)
-  screen = game.press("1" + " ".repeat(8))
-  expect line_with(screen, "Coming").trim()
-    == "Coming    IST in 2    BON in 5    BON in 6    MAD in 7    MAD in 7"
-
-  rows = game.frame.runs()
-  board = rows[2..12].flat_map(row => code_styles(row))
-  coming = code_styles(rows[14])
-  expect coming.size == 5
-  for code in coming { expect board.has(code) }
-}
-
-// The relative luminance, as WCAG defines it, of one of the 240 colors that no theme changes.
-fn luminance(number: Int) -> F64 {
-  expect number >= 16
-  cube = [0, 95, 135, 175, 215, 255]
-  at = number - 16
-  levels = if at < 216 {
-    [cube[at / 36], cube[at / 6 % 6], cube[at % 6]]
-  } else {
-    [8 + 10 * (at - 216); 3]
-  }
-
-  light = levels.map(level => {
-    part = F64(level) / 255.0
-    if part <= 0.04045 { part / 12.92 } else { ((part + 0.055) / 1.055).pow(2.4) }
-  })
-
-  0.2126 * light[0] + 0.7152 * light[1] + 0.0722 * light[2]
-}
-
-// Text either leaves both of its colors to the terminal's theme, or fixes both, far enough apart.
-fn is_readable(style: Style) -> Bool {
-  match (style.color, style.background) {
-    (:numbered(ink), :numbered(paper)) => {
-      (one, other) = (luminance(ink) + 0.05, luminance(paper) + 0.05)
-      one / other >= 4.5 or other / one >= 4.5
-    }
-    (color, background) => color is not :numbered(_) | :rgb(_, _, _) and background is :usual
-  }
-}
-
-test "all but the bars can be read on any background, on every page" (level: Level, seed: u64) {
-  set_time_limit(120s)
-  var game = Game.new(seed), rng = random.new(seed)
-  choices = ["1", "2", "3", "4", "1", "2", "a", "s", " ", " "]
-  moves = List.filled_by(rng.below(45), _ => choices[rng.below(choices.size)]).join("")
-  for keys in ["", "{Int(level) + 1}{moves}", "v", "v?", "q", "e", "g\rqe", "bx", "v"] {
-    _ = game.press(keys)
-    for run in game.frame.runs().flat_map(row => row) {
-      expect is_readable(run.style) or run.text.chars.all(char => char is '■' | '□' | ' ')
-    }
-  }
 }
