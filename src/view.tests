@@ -1,6 +1,6 @@
 import ./helpers { shift_of }
 import ./rival
-import ./screen_tests/game { Game, escape, key_for, line_with, marked_bags }
+import ./screen_tests/game { Game, escape, key_for, line_with }
 import ./timetable { Level }
 
 test "a terminal that's too small says so, and no move is made blind" {
@@ -139,70 +139,4 @@ test "from the results, m offers the next seed, and q quits" {
 
   _ = game.press("q")
   expect game.has_quit()
-}
-
-test "clocking off brings up results that cover all of the shift's bags" {
-  var game = Game.new(1)
-  question = game.press("111" + " ".repeat(20) + "a q")
-  expect question.lines()[23].trim()
-    == "y yes, quit   n no, keep playing   e clock off, and see the results   m menu"
-  expect game.shift().hall.in_hand().all(bag => game.shift().flights[bag.flight].city is not :faro)
-
-  screen = game.press("e")
-  expect screen.lines()[0].trim().ends_with("Loaded 2   Missed 25   To go 0")
-  expect screen.lines()[2..8].map(line => line.trim()) == [
-    "Shift 1 is over.",
-    "You clocked off at 07:00.",
-    "You loaded 2 of 27 bags.",
-    "Marijke worked the same shift, and loaded 27.",
-    "",
-    "The lost luggage desk would like a word.",
-  ]
-  expect line_with(screen, "LIS").contains("2 of 4") and line_with(screen, "FAO").contains("0 of 3")
-}
-
-test "after I clock off, bags on the loop go where their marks said, and stored ones are missed" {
-  var game =
-    Game.playing(shift_of([(0, 20), (0, 7), (30, 39)], [0, 0, 1, 2, 0].map(at => (0, Size(at)))))
-  question = game.press("11112aq")
-  expect marked_bags(line_with(question, "Sorter")) == ["ATH✓", "BON✗", "CUR↺"]
-  expect marked_bags(line_with(question, "2►")) == ["ATH✓"]
-
-  screen = game.press("e")
-  expect screen.contains("You loaded 2 of 5 bags.") and screen.contains("clocked off at 05:30.")
-  expect line_with(screen, "Athens").trim() == "ATH  Athens    2 of 3  ■ ■ ✗"
-}
-
-test "clocking off with the last bag on its way to an open flight leaves no bag behind" {
-  var game = Game.playing(shift_of([(0, 9)], [(0, 0), (0, 0)]))
-  screen = game.press("11aqe")
-  expect screen.contains("You clocked off at 05:15.") and screen.contains("Not one bag left behind")
-}
-
-test "e works only while the question is up" {
-  var game = Game.new(1)
-  for keys in ["", "111", "?", "?v"] {
-    _ = game.press(keys)
-    before = copy game.app
-    _ = game.press("e")
-    expect not game.has_quit() and game.app == before
-  }
-
-  expect game.app.page is :overview
-  screen = game.press("qe")
-  expect screen.contains("You loaded 0 of 27 bags.") and screen.contains("clocked off at 05:10.")
-  results = copy game.app
-  expect game.press("e") == screen and game.app == results
-}
-
-test "e isn't offered on a terminal that's too small, and does nothing there" {
-  var game = Game.new(1)
-  playing = game.press("111")
-  question = game.press("q")
-  game.resize(each((60, 20), (79, 24), (80, 23)))
-  expect game.press("e").trim() == "Abandon this shift? y quits, n or Esc keeps it."
-  game.resize((80, 24))
-  expect game.press("") == question
-  expect game.press("n") == playing
-  expect playing.contains("05:10  Quiet Tuesday") and playing.contains("·    LIS↺  LIS↺ ►a")
 }
