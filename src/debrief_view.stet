@@ -72,7 +72,7 @@ fn flights_in(lane: Lane, shift: Shift) -> List<Size> {
   shift.hall.lanes[lane].map(bag => bag.flight)
 }
 
-fn describe(move: Move, shift: Shift) -> Text {
+pub fn describe(move: Move, shift: Shift) -> Text {
   match move {
     :park(lane) =>
       "parked {shift.flights[shift.hall.waiting[0].flight].city.code} in lane {lane + 1}"

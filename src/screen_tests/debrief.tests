@@ -1,12 +1,22 @@
-// These tests use the debrief as a player would, by its keys and its screen.
-import random
-import ./helpers { shift_of }
-import ./history { History, Step }
-import ./screen_tests/game {
+// The debrief: stepping through both shifts, the bags left behind, and its overview.
+import ../debrief { Debrief }
+import ../look
+import ../rival
+import ../timetable { Level }
+import ./advice { fair_story }
+import ./game {
   Game, down, enter, escape, is_hers_at, is_mine_at, keys_to, left, move_row, progress_row, right,
   shift_on, short_shift, tab, top, up,
 }
-import ./timetable { Level }
+
+// The debrief of the short shift, with my record and Marijke's swapped, since hers ends first.
+fn debrief_with_mine_shorter() -> Game {
+  var game = short_shift()
+  _ = game.press("g")
+  :debrief(debrief) = game.app.page else panic("there's no debrief")
+  game.app.page = :debrief(Debrief.new(debrief.hers, debrief.mine))
+  game
+}
 
 test "the debrief opens at my first turn, and shows no delay before it was announced" {
   var game = short_shift()
@@ -33,12 +43,24 @@ test "Tab keeps the turn, even past the end of her shift" {
 }
 
 test "the debrief goes on to the end of her shift if mine was the shorter" {
-  var game = short_shift()
-  _ = game.press("g")
-  :debrief(debrief) = game.app.page else panic("there's no debrief")
-  game.app.page = :debrief(Debrief.new(debrief.hers, debrief.mine))
+  var game = debrief_with_mine_shorter()
   expect is_mine_at(game.press(down.repeat(9)), "09:20")
   expect is_hers_at(game.press(tab), "09:50") and is_hers_at(game.press(left), "09:45")
+}
+
+test "Left and Up count back from the end of her shift, and Tab swaps on the new turn" {
+  var game = Game.new(1)
+  expect is_hers_at(game.press("1" + " ".repeat(58) + "g" + down.repeat(6) + tab), "09:20")
+  expect is_mine_at(game.press(tab), "09:50")
+  expect is_hers_at(game.press(tab + left), "09:15")
+  expect is_mine_at(game.press(tab), "09:15")
+  expect is_hers_at(game.press(down + tab + up), "08:30")
+}
+
+test "Left and Up count back from the end of my shift if it was the shorter" {
+  var game = debrief_with_mine_shorter()
+  (key, time) = each((left, "09:15"), (up, "08:30"))
+  expect is_mine_at(game.press(down.repeat(6) + key), time) and is_hers_at(game.press(tab), time)
 }
 
 test "Esc goes back to the results as they were, and g starts again from my first turn" {
@@ -74,41 +96,6 @@ test "there's no debrief while a shift is under way, or on the menu" {
   screen = game.press(each("1     ", "1     v", "1     ?", "1     q", ""))
   before = copy game.app
   expect game.press("gx" + tab + enter + left) == screen and game.app == before
-}
-
-test "the debrief tells the move that was made next, and what Marijke would have done" {
-  var game = short_shift()
-  (keys, story) = each(
-    ("", "You parked LIS in lane 1. Marijke would have done the same."),
-    (right.repeat(3), "You waited. Marijke would have parked BON in lane 2."),
-    (down.repeat(2) + right.repeat(2), "You waited. Marijke would have released lane 1."),
-    (down.repeat(3) + tab, "Marijke released lane 4."),
-    (down.repeat(6), "The shift has ended."),
-    (down.repeat(6) + tab, "The shift has ended."),
-  )
-
-  expect move_row(game.press("g" + keys)) == story
-}
-
-// The flights of the bags on the loop and in the lanes just after a move, whichever lane is which.
-fn outcome(shift: Shift, move: Move) -> List<List<Size>> {
-  var hall = copy shift.hall
-  match move {
-    :park(lane) => hall.park(lane)
-    :release(lane) => hall.release(lane)
-    :wait => {}
-  }
-
-  lanes = hall.lanes.map(bags => bags.map(bag => bag.flight))
-  lanes.sorted() + [hall.circling.map(bag => bag.flight)]
-}
-
-// Marijke has something to correct just if her move would have left the bags differently.
-fn fair_story(shift: Shift, move: Move) -> Text {
-  advice = rival.choose(shift)
-  is_same = outcome(shift, advice) == outcome(shift, move)
-  instead = if is_same { "done the same" } else { describe(advice, shift) }
-  "You {describe(move, shift)}. Marijke would have {instead}."
 }
 
 test "the debrief shows each turn as I saw it, and ends on the results' scores" (
@@ -238,54 +225,4 @@ test "the debrief names all of its keys" {
   var game = short_shift()
   expect game.press("g").lines()[23].trim()
     == "←→ turn  ↑↓ ten  Tab swap  x misses  v overview  Enter play  Esc back  q quit"
-}
-
-test "a park or a release in a lane that's just like hers is the same move" {
-  var game = Game.new(1)
-  (keys, story) = each(
-    ("23qeg", "You parked LIS in lane 2. Marijke would have done the same."),
-    ("23qeg" + right, "You parked LIS in lane 3. Marijke would have parked LIS in lane 2."),
-    (
-      "12" + " ".repeat(21) + "sqeg" + keys_to(23),
-      "You released lane 2. Marijke would have done the same.",
-    ),
-  )
-
-  expect move_row(game.press("1" + keys)) == story
-}
-
-test "whatever the lanes hold, a move is corrected just if hers would have turned out differently" (
-  seed: u64,
-) {
-  // With two flights and few bags, lanes are often alike, or differ only in order or in length.
-  var rng = random.new(seed)
-  lanes = [0, 1, 2, 3].flat_map(lane => List.filled(rng.below(4), lane))
-  flights = List.filled_by(2, _ => (Size(rng.below(24)), Size(30)))
-  var shift = shift_of(flights, List.filled_by(lanes.size + 1, _ => (Size(0), Size(rng.below(2)))))
-  for lane in lanes { shift.play(:park(lane)) }
-
-  for move in [0, 1, 2, 3].flat_map(lane => [Move.park(lane), :release(lane)]) + [:wait] {
-    var end = copy shift
-    end.play(move) catch _ { continue }
-    history = History { steps: [Step { shift: Frozen.of(shift), move }], end }
-    expect move_story(Debrief.new(history, history)) == fair_story(shift, move)
-  }
-}
-
-test "Left and Up count back from the end of her shift, and Tab swaps on the new turn" {
-  var game = Game.new(1)
-  expect is_hers_at(game.press("1" + " ".repeat(58) + "g" + down.repeat(6) + tab), "09:20")
-  expect is_mine_at(game.press(tab), "09:50")
-  expect is_hers_at(game.press(tab + left), "09:15")
-  expect is_mine_at(game.press(tab), "09:15")
-  expect is_hers_at(game.press(down + tab + up), "08:30")
-}
-
-test "Left and Up count back from the end of my shift if it was the shorter" {
-  var game = short_shift()
-  _ = game.press("g")
-  :debrief(debrief) = game.app.page else panic("there's no debrief")
-  game.app.page = :debrief(Debrief.new(debrief.hers, debrief.mine))
-  (key, time) = each((left, "09:15"), (up, "08:30"))
-  expect is_mine_at(game.press(down.repeat(6) + key), time) and is_hers_at(game.press(tab), time)
 }
