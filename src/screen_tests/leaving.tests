@@ -1,7 +1,17 @@
 // Quitting, and the question "Abandon this shift?". Its answer e is in clocking_off.tests.
 import ../app { App }
 import ../helpers { shift_of }
-import ./game { Game, escape }
+import ./game { Game, early_night, enter, escape, keys_to, line_with, report, top }
+
+// From the main screen, tries m and M there, in the overview, in the help, and after answering no.
+fn expect_m_ignored(edit game: Game) {
+  for (there, back) in [("", ""), ("v", "v"), ("?", "?"), ("qn", "")] {
+    screen = game.press(there)
+    before = copy game.app
+    for key in ["m", "M"] { expect game.press(key) == screen and game.app == before }
+    _ = game.press(back)
+  }
+}
 
 test "help and a q by mistake leave the shift as it was" {
   var game = Game.new(41)
@@ -63,4 +73,26 @@ test "the question stays up as the terminal grows and shrinks, until it's answer
   game.resize((80, 24))
   expect game.press("") == before
   expect before.contains("07:30  May holiday") and not game.has_quit()
+}
+
+test "m abandons a shift only while the question is up" {
+  var game = Game.new(1)
+  _ = game.press("111")
+  expect_m_ignored(edit game)
+  screen = game.press("")
+  expect top(screen).starts_with("EARLY BAG LANES  05:10") and screen.contains("·    LIS↺  LIS↺ ►a")
+  expect line_with(game.press("qm"), "Shift").trim() == "Shift 2" and game.app.page is :menu
+}
+
+test "m abandons practice only while the question is up, and the next shift is a first try" {
+  var game = early_night()
+  expect top(game.press("g" + keys_to(22) + enter)).starts_with("PRACTICE  06:50")
+  expect_m_ignored(edit game)
+  expect top(game.press("")).starts_with("PRACTICE  06:50")
+  expect game.press("qe").contains("On your first try, you loaded 2.")
+
+  results = game.press("m1qe")
+  expect results.contains("Shift 2 is over.") and results.contains("You loaded 0 of 30 bags.")
+  expect report(results).last() == "The lost luggage desk would like a word."
+  expect not results.lines()[23].words().has("b")
 }
