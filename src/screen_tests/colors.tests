@@ -1,6 +1,6 @@
 // The colors of the text, and that it can be read on any background.
 import random
-import extra/tui { Run, Style }
+import extra/tui { Color, Frame, Run, Style }
 import ../flight { City }
 import ../timetable { Level }
 import ./game { Game, line_with }
@@ -10,6 +10,14 @@ fn code_styles(row: [Run]) -> List<(Text, Style)> {
   row
     .filter(run => City.all.any(city => city.code == run.text.trim()))
     .map(run => (Text(run.text.trim()), run.style))
+}
+
+// The color of this text, in the board's row for this city.
+fn color_on_board(frame: Frame, city: Str, text: Str) -> Color {
+  row = frame.runs().first_where(runs => runs.any(run => run.text.contains(city)))
+    else panic("no {city} in\n{frame.text()}")
+  run = row.first_where(run => run.text.contains(text)) else panic("no {text} for {city}")
+  run.style.color
 }
 
 // The relative luminance, as WCAG defines it, of one of the 240 colors that no theme changes.
@@ -53,6 +61,17 @@ test "the preview shows each code as the board does" {
   coming = code_styles(rows[14])
   expect coming.size == 5
   for code in coming { expect board.has(code) }
+}
+
+test "delayed times are yellow, and an open flight turns from green to red with three turns left" {
+  var game = Game.new(1)
+  _ = game.press("1" + " ".repeat(8))
+  expect color_on_board(game.frame, "Lisbon", "06:50-07:35") is :yellow
+  expect color_on_board(game.frame, "Istanbul", "06:35-07:20") is :usual
+  _ = game.press(" ".repeat(16))
+  expect color_on_board(game.frame, "Istanbul", "OPEN, 4 left") is :green
+  _ = game.press(" ")
+  expect color_on_board(game.frame, "Istanbul", "OPEN, 3 left") is :red
 }
 
 test "all but the bars can be read on any background, on every page" (level: Level, seed: u64) {

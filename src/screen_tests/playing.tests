@@ -5,7 +5,7 @@ import ../helpers { shift_of }
 import ../look
 import ../shift { Delay, Shift }
 import ../timetable
-import ./game { Game, line_with, marked_bags }
+import ./game { Game, line_with, marked_bags, top }
 
 // What the screen showed for a bag, and the turn by which that should have happened.
 data Promise { bag: Bag, label: Text, due: Int }
@@ -169,4 +169,13 @@ test "no keys break the game, and the score always adds up" (seed: u64, choices:
       game.shift().hall.loaded.size + game.shift().hall.missed.size + game.shift().bags_to_go()
     expect counted == timetable.plan(game.app.level, game.app.seed).arrivals.size
   }
+}
+
+test "the preview says when no more bags are coming" {
+  var game = Game.new(1)
+  expect line_with(game.press("1" + " ".repeat(33)), "Coming").trim()
+    == "Coming    FAO in 1    FAO in 1"
+  screen = game.press(" ")
+  expect top(screen).contains("07:50")
+  expect line_with(screen, "Coming").trim() == "Coming    no more bags"
 }

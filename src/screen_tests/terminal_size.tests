@@ -1,4 +1,5 @@
 // Terminals of other sizes than 80 by 24.
+import extra/tui { Frame }
 import ../helpers { shift_of }
 import ./game { Game }
 
@@ -19,4 +20,16 @@ test "resizing changes nothing, on any page of a shift" {
   _ = game.press("")
   game.resize((80, 24))
   expect game.press("") == screen and game.app == before
+}
+
+test "a larger terminal has the same picture in its middle" {
+  (size, columns_left, rows_above) = each(((100, 30), 10, 3), ((83, 27), 1, 1), ((81, 25), 0, 0))
+  var game = Game.new(1)
+  _ = game.press("111")
+  var expected = Frame.new(size)
+  expected.put_frame(columns_left, rows_above, game.frame)
+
+  game.resize(size)
+  _ = game.press("")
+  expect game.frame.runs() == expected.runs()
 }
