@@ -7,9 +7,9 @@ import ./rival
 const left = 16
 
 pub fn draw(edit frame: Frame, app: App, rival_score: Size) {
-  hall = app.shift.hall
+  hall = app.shift().hall
   score = hall.loaded.size
-  if app.first_try is some(first_try) {
+  if app.history.first_try is some(first_try) {
     frame.put(left, 2, "Your practice on shift {app.seed} is over.", look.faint)
     frame.put(left, 7, "On your first try, you loaded {first_try.score()}.", look.warning)
   } else {
@@ -17,14 +17,14 @@ pub fn draw(edit frame: Frame, app: App, rival_score: Size) {
     frame.put(left, 7, verdict(score, rival_score, hall.checked_in), look.warning)
   }
 
-  if app.clocked_off is some(turn) {
+  if app.history.clocked_off is some(turn) {
     frame.put(left, 3, "You clocked off at {look.clock(turn)}.", look.plain)
   }
 
   frame.put(left, 4, "You loaded {score} of {hall.checked_in} bags.", look.strong)
   frame.put(left, 5, "{rival.name} worked the same shift, and loaded {rival_score}.", look.plain)
 
-  for at, flight in app.shift.flights {
+  for at, flight in app.shift().flights {
     loaded = hall.loaded.count(bag => bag.flight == at)
     missed = hall.missed.count(bag => bag.flight == at)
     frame.put_row(left, 9 + at, [

@@ -1,20 +1,20 @@
 // Marijke, the computer player, who works the same shift to set a score to beat.
 import ./forecast
 import ./hall { Bag, Lane, lane_capacity, lane_count }
-import ./history { History, Step }
+import ./history { History }
 import ./shift { Move, Plan, Shift }
 
 pub const name = "Marijke"
 
+const bad_move = "the rival chose a move that isn't allowed"
+
 pub fn work(plan: Plan) -> History {
-  var shift = Shift.new(plan), steps = List<Step>()
-  while not shift.is_over() {
-    move = choose(shift)
-    steps.push(Step { shift: Frozen.of(shift), move })
-    make(edit shift, move)
+  var history = History { shift: Shift.new(plan) }
+  while not history.shift.is_over() {
+    history.play(choose(history.shift)) catch _ { panic(bad_move) }
   }
 
-  History { steps, end: shift }
+  history
 }
 
 // She thinks each move through to the end, seeing no further ahead than a player. She knows the
@@ -32,7 +32,7 @@ pub fn choose(shift: Shift) -> Move {
 }
 
 fn make(edit shift: Shift, move: Move) {
-  shift.play(move) catch _ { panic("the rival chose a move that isn't allowed") }
+  shift.play(move) catch _ { panic(bad_move) }
 }
 
 // How many bags are loaded in the end, if this move is followed by habit alone.

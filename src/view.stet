@@ -103,12 +103,9 @@ fn handle_keys(edit app: App) {
   // A debrief opens on the first try at a b, and otherwise on the shift as it was just played.
   claim if old app.page is :results(_) and debrief_on(app.page) is some(opened) {
     if was_typed('b', 'B') {
-      old app.first_try == opened.mine
+      old app.history.first_try is some(first_try) and opened.mine == first_try.value
     } else {
-      opened.mine.steps == old app.steps
-        and opened.mine.end == old app.shift
-        and opened.mine.clocked_off == old app.clocked_off
-        and opened.mine.is_practice == (old app.first_try is not none)
+      opened.mine == old app.history
     }
   }
 
@@ -120,7 +117,7 @@ fn handle_keys(edit app: App) {
   // Looking changes neither shift, and the only way back into play is as practice.
   claim if debrief_on(old app.page) is some(was) {
     if app.page is :playing {
-      app.first_try == (old app.first_try else was.mine)
+      app.history.first_try == (old app.history.first_try else Frozen.of(was.mine))
     } else {
       app == App { ..old app, page: app.page } and shows_same_shifts(app.page, was)
     }
@@ -128,11 +125,11 @@ fn handle_keys(edit app: App) {
 
   // Practice stays practice, and keeps every turn of the first try, until a new shift or the menu
   // replaces it.
-  claim if old app.first_try is some(first_try) {
-    app.first_try == first_try
+  claim if old app.history.first_try is some(first_try) {
+    app.history.first_try == first_try
       or (old app.page is :menu | :leaving | :results(_)
-        and app.shift.now == 0
-        and app.steps.is_empty())
+        and app.shift().now == 0
+        and app.history.steps.is_empty())
   }
 
   match app.page {
@@ -151,9 +148,9 @@ fn handle_keys(edit app: App) {
     }
     :results(hers) => {
       if is_typed('g') {
-        app.page = :debrief(Debrief.new(app.history(), hers))
-      } else if app.first_try is some(first_try) and is_typed('b') {
-        app.page = :debrief(Debrief.new(first_try, hers))
+        app.page = :debrief(Debrief.new(app.history, hers))
+      } else if app.history.first_try is some(first_try) and is_typed('b') {
+        app.page = :debrief(Debrief.new(first_try.value, hers))
       }
 
       if is_typed('r') { app.start(app.level) }
@@ -215,17 +212,17 @@ fn picture(app: App) -> Frame {
   match app.page {
     :menu => menu_view.draw_menu(edit frame, app.seed)
     :playing =>
-      draw_shift(edit frame, app.shift, app.refusal.map(refusal => explain(refusal)) else "")
-    :overview => draw_overview(edit frame, app.shift)
+      draw_shift(edit frame, app.shift(), app.refusal.map(refusal => explain(refusal)) else "")
+    :overview => draw_overview(edit frame, app.shift())
     :help => menu_view.draw_help(edit frame)
-    :leaving => draw_shift(edit frame, app.shift, question)
+    :leaving => draw_shift(edit frame, app.shift(), question)
     :results(hers) => results_view.draw(edit frame, app, hers.score())
     :debrief(debrief) => draw_debrief(edit frame, debrief)
     :debrief_overview(debrief) => draw_overview(edit frame, debrief.moment())
   }
 
   var keys = keys_on(app.page)
-  if app.page is :results(_) and app.first_try is not none { keys.insert(1, ("b", "first try")) }
+  if app.page is :results(_) and app.history.is_practice() { keys.insert(1, ("b", "first try")) }
 
   // The debrief has so many keys that they only fit closer together.
   gap = if app.page is :debrief(_) { 2 } else { 3 }
@@ -265,7 +262,7 @@ fn draw_header(edit frame: Frame, app: App) {
   line = match app.page {
     :menu => " {title}".pad_end(look.columns)
     :playing | :overview | :help | :leaving | :results(_) =>
-      top_line(if app.first_try is none { title } else { "PRACTICE" }, app.level, app.shift)
+      top_line(if app.history.is_practice() { "PRACTICE" } else { title }, app.level, app.shift())
     :debrief(debrief) | :debrief_overview(debrief) =>
       top_line(debrief_title(debrief), app.level, debrief.moment())
   }
@@ -275,7 +272,7 @@ fn draw_header(edit frame: Frame, app: App) {
 
 fn debrief_title(debrief: Debrief) -> Text {
   if debrief.shows_hers { return "DEBRIEF: {rival.name}'s shift" }
-  if debrief.mine.is_practice { "DEBRIEF: your practice" } else { "DEBRIEF: your shift" }
+  if debrief.mine.is_practice() { "DEBRIEF: your practice" } else { "DEBRIEF: your shift" }
 }
 
 fn top_line(name: Str, level: Level, shift: Shift) -> Text {

@@ -3,7 +3,7 @@ import random
 import ../debrief { Debrief }
 import ../debrief_view { describe }
 import ../helpers { shift_of }
-import ../history { History, Step }
+import ../history { History }
 import ../rival
 import ../shift { Move, Shift }
 import ./game { Game, down, keys_to, move_row, right, short_shift, tab }
@@ -68,10 +68,9 @@ test "whatever the lanes hold, a move is corrected just if hers would have turne
   for lane in lanes { shift.play(:park(lane)) }
 
   for move in [0, 1, 2, 3].flat_map(lane => [Move.park(lane), :release(lane)]) + [:wait] {
-    var end = copy shift
-    end.play(move) catch _ { continue }
-    history = History { steps: [Step { shift: Frozen.of(shift), move }], end }
-    var game = Game.playing(end)
+    var history = History { shift }
+    history.play(move) catch _ { continue }
+    var game = Game.playing(history.shift)
     game.app.page = :debrief(Debrief.new(history, history))
     expect move_row(game.press("")) == fair_story(shift, move)
   }

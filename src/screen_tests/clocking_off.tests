@@ -12,7 +12,7 @@ import ./game {
 // Holds the score and each flight's line on the results to the timetable.
 fn expect_every_bag_counted(results: Str, app: App) {
   bags = timetable.plan(app.level, app.seed).arrivals
-  score = app.shift.hall.loaded.size
+  score = app.shift().hall.loaded.size
   expect top(results).ends_with("Loaded {score}   Missed {bags.size - score}   To go 0")
   expect results.contains("You loaded {score} of {bags.size} bags.")
   for at in 0..app.level.flights {
@@ -97,7 +97,7 @@ test "clocking off on any turn ends a shift as waiting would, with every bag cou
   var game = Game.new(seed), rng = random.new(seed)
   game.app.start(level)
   _ = game.play_at_random(seed)
-  turn = rng.below(game.app.steps.size)
+  turn = rng.below(game.app.history.steps.size)
   _ = game.press("g" + keys_to(turn) + enter)
 
   var played_on = copy game.shift()

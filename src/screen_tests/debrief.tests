@@ -173,7 +173,7 @@ test "x stops at just the closings of the flights that missed bags, and names ea
   game.app.start(level)
   _ = game.play_at_random(seed)
   shows_hers = seed % 2 == 0
-  end = if shows_hers { rival.work(timetable.plan(level, seed)).end } else { copy game.shift() }
+  end = if shows_hers { rival.work(timetable.plan(level, seed)).shift } else { copy game.shift() }
   var screen = game.press(if shows_hers { "g" + tab } else { "g" })
   for turn in 0..=end.now {
     var named = List<Text>()

@@ -5,6 +5,7 @@ import extra/term_ui as ui
 import extra/tui { Frame }
 import ../app { App }
 import ../hall_view { park_keys, release_keys }
+import ../history { History }
 import ../shift { Move, Shift }
 import ../timetable { Seed }
 import ../view
@@ -34,7 +35,7 @@ pub fn Game.new(seed: Seed) -> Game { Game { app: App.new(seed) } }
 
 // Starts in a shift that the test has made up.
 pub fn Game.playing(take shift: Shift) -> Game {
-  Game { app: App { level: :quiet, seed: 1, shift } }
+  Game { app: App { level: :quiet, seed: 1, history: History { shift } } }
 }
 
 // Types the keys, if there are any, and returns the text on the screen after them.
@@ -49,7 +50,7 @@ pub fn Game.resize(edit self, size: (Int, Int)) { @session.resize(size) }
 pub fn Game.has_quit(self) -> Bool { @session.has_quit() }
 
 // The shift that's being played, or that has just ended.
-pub fn Game.shift(self) -> read Shift { @app.shift }
+pub fn Game.shift(self) -> read Shift { @app.shift() }
 
 pub fn key_for(move: Move) -> Text {
   match move {
@@ -151,10 +152,10 @@ pub fn Game.play_at_random(edit self, seed: u64) -> List<Seen> {
 // Playing the recorded moves from the start has to pass through each recorded turn.
 pub fn expect_replays(app: App) {
   var shift = Shift.new(timetable.plan(app.level, app.seed))
-  for step in app.steps {
+  for step in app.history.steps {
     expect step.shift.value == shift
     shift.play(step.move)
   }
 
-  expect shift == app.shift
+  expect shift == app.shift()
 }

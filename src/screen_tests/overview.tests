@@ -140,10 +140,10 @@ test "the overview is true, and agrees with the main screen, after any moves" (
     // Looking after every move would be slow.
     if rng.below(25) == 0 { expect_true_overview(edit game) }
     lane = rng.below(lane_count)
-    game.app.shift.play(
+    game.app.history.play(
       if rng.below(release_odds) == 0 { :release(lane) } else { :park(lane) }
     ) catch _ {
-      game.app.shift.play(:wait)
+      game.app.history.play(:wait)
     }
   }
 }

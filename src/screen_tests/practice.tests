@@ -102,21 +102,21 @@ test "after any practice, the same moves end a shift as they did, and the first 
   var game = Game.new(seed), rng = random.new(seed)
   game.app.start(level)
   _ = game.play_at_random(seed)
-  first_try = game.app.history()
+  first_try = Frozen.of(game.app.history)
   for _ in 0..2 {
     before = copy game.app
-    turn = rng.below(before.steps.size)
+    turn = rng.below(before.history.steps.size)
     shown = game.press("g" + keys_to(turn))
     expect shift_on(game.press(enter)) == shift_on(shown)
-    for step in before.steps[turn..] { game.app.play(step.move) }
-    expect game.app == App { ..before, first_try }
+    for step in before.history.steps[turn..] { game.app.play(step.move) }
+    expect game.app == App { ..before, history: History { ..before.history, first_try } }
 
     // Other moves replace the later ones, and the earlier ones stand.
     _ = game.press("g" + keys_to(turn) + enter)
     _ = game.play_at_random(u64(rng.below(1000)))
-    expect game.app.steps[..turn] == before.steps[..turn]
+    expect game.app.history.steps[..turn] == before.history.steps[..turn]
     expect game.press("")
-      .contains("On your first try, you loaded {first_try.end.hall.loaded.size}.")
+      .contains("On your first try, you loaded {first_try.shift.hall.loaded.size}.")
     expect_replays(game.app)
   }
 }
@@ -130,7 +130,7 @@ test "no keys break the debrief or practice, or lose track of the shift" (choice
   keys = arrows[..] + [tab, enter, escape, "x", "v", "g", "b", "1", "a", " ".repeat(58)]
   for choice in choices.first_items(12) { _ = game.press(keys[choice % keys.size]) }
   expect_replays(game.app)
-  expect game.app.first_try is none or game.app.first_try == first_try
+  expect game.app.history.first_try is not some(kept) or kept.value == first_try
 }
 
 test "more practice keeps the first try's score, until r starts a new first try" {
@@ -236,7 +236,7 @@ test "no practices, from either debrief, change or lose a turn of my first try" 
     source = game.on_record()
     turn = rng.below(source.clocked_off.map(last => last + 1) else source.steps.size)
     _ = game.press(keys_to(turn) + enter)
-    expect game.shift() == source.at(turn) and game.app.steps == source.steps[..turn]
+    expect game.shift() == source.at(turn) and game.app.history.steps == source.steps[..turn]
     game.end_somehow(edit rng)
 
     results = copy game.app
