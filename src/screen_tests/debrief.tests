@@ -146,6 +146,18 @@ test "x goes to each flight that left bags behind, counting those still in a lan
   expect shift_on(stuck) == shift_on(last) and game.press(each(left + right, tab + tab)) == last
 }
 
+test "x and Enter each take down the other's reason for doing nothing" {
+  var game = short_shift()
+  _ = game.press("g" + down.repeat(3) + tab)
+  no_misses = game.press("x")
+  expect progress_row(no_misses).ends_with("No more misses.")
+
+  refused = game.press(enter)
+  expect progress_row(refused) == "Loaded: you 0, Marijke 9."
+  expect move_row(refused) == "Marijke released lane 4. You can only take over your own shift."
+  expect game.press("x") == no_misses and move_row(no_misses) == "Marijke released lane 4."
+}
+
 test "x looks in the shift that's shown" {
   var game = short_shift()
   screen = game.press("g" + down.repeat(3) + tab + "x")
