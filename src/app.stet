@@ -120,7 +120,7 @@ pub fn App.take_over(edit self) {
   }
 
   :debrief(debrief) = edit @page else return
-  if not debrief.ask_to_take_over() { return }
+  if debrief.why_not_take_over() is some(refusal) { return debrief.note_refusal(refusal) }
 
   first_try = @history.first_try else Frozen.of(debrief.mine)
   @history = debrief.mine.practice_from(debrief.turn, first_try)

@@ -3,7 +3,7 @@ import ./flight { Turn }
 import ./history { History }
 import ./shift { Move, Shift }
 
-pub type Obstacle = no_more_misses | her_shift | too_late
+pub type TakeOverRefusal = her_shift | too_late
 
 pub type Debrief {
   pub readonly mine: History,
@@ -11,10 +11,14 @@ pub type Debrief {
   // This can be past the end of the shorter shift.
   pub readonly turn: Turn = 0,
   pub readonly shows_hers: Bool = false,
-  // Why the last key did nothing, if it needs saying.
-  pub readonly obstacle: Obstacle? = none,
+  // Whether the last look for a miss found none.
+  pub readonly is_out_of_misses: Bool = false,
+  // Why the last try at taking over was refused, if it was.
+  pub readonly refusal: TakeOverRefusal? = none,
 }
   claim @turn <= max(@mine.steps.size, @hers.steps.size)
+  // Only the latest reason why a key did nothing is kept.
+  claim not @is_out_of_misses or @refusal is none
   // Looking changes neither shift.
   claim every method { @mine == old @mine and @hers == old @hers }
   // Nothing goes back without showing it, unless the first turn was already shown.
@@ -50,12 +54,12 @@ pub fn Debrief.go_by(edit self, turns: Int) {
 
   from = if turns < 0 { min(@turn, @shown().steps.size) } else { @turn }
   @turn = (from + turns).clamp(0, max(@mine.steps.size, @hers.steps.size))
-  @obstacle = none
+  @forget_reasons()
 }
 
 pub fn Debrief.switch_shift(edit self) {
   @shows_hers = not @shows_hers
-  @obstacle = none
+  @forget_reasons()
 }
 
 // Goes to the next turn of the shown shift on which a flight closed without all of its bags.
@@ -64,18 +68,22 @@ pub fn Debrief.go_to_next_miss(edit self) {
     if not @shown().at(turn).closed_short().is_empty() { return @go_by(turn - @turn) }
   }
 
-  @obstacle = :no_more_misses
+  @forget_reasons()
+  @is_out_of_misses = true
 }
 
-// Returns whether the player may play on from here, and if not, notes why.
-pub fn Debrief.ask_to_take_over(edit self) -> Bool {
-  @obstacle = if @shows_hers {
-    :her_shift
-  } else if @turn >= @mine.steps.size or @mine.is_after_clocking_off(@turn) {
-    :too_late
-  } else {
-    none
-  }
+// Why the player can't play on from here, or none if they can.
+pub fn Debrief.why_not_take_over(self) -> TakeOverRefusal? {
+  if @shows_hers { return :her_shift }
+  if @turn >= @mine.steps.size or @mine.is_after_clocking_off(@turn) { :too_late } else { none }
+}
 
-  @obstacle is none
+pub fn Debrief.note_refusal(edit self, refusal: TakeOverRefusal) {
+  @forget_reasons()
+  @refusal = refusal
+}
+
+fn Debrief.forget_reasons(edit self) {
+  @is_out_of_misses = false
+  @refusal = none
 }

@@ -1,6 +1,6 @@
 // Draws what the debrief says about a turn, in the two rows that a shift leaves free.
 import extra/tui { Frame, Run }
-import ./debrief { Debrief, Obstacle }
+import ./debrief { Debrief, TakeOverRefusal }
 import ./hall { Lane }
 import ./look
 import ./rival
@@ -13,7 +13,7 @@ pub fn draw_progress(edit frame: Frame, row: Int, debrief: Debrief) {
     Run { text: "Loaded: you {mine}, {rival.name} {hers}. ", style: look.strong },
   ]
   if left_behind(debrief.moment()) is some(text) { runs.push(Run { text, style: look.bad }) }
-  if debrief.obstacle is :no_more_misses {
+  if debrief.is_out_of_misses {
     runs.push(Run { text: "No more misses.", style: look.warning })
   }
 
@@ -27,16 +27,17 @@ fn left_behind(shift: Shift) -> Text? {
 }
 
 pub fn draw_move(edit frame: Frame, row: Int, debrief: Debrief) {
-  frame.put_row(1, row, [
-    Run { text: "{move_story(debrief)} " },
-    Run { text: why_not_take_over(debrief.obstacle), style: look.warning },
-  ])
+  var runs: List<Run> = [Run { text: "{move_story(debrief)} " }]
+  if debrief.refusal is some(refusal) {
+    runs.push(Run { text: explain(refusal), style: look.warning })
+  }
+
+  frame.put_row(1, row, runs)
 }
 
-table why_not_take_over(obstacle: Obstacle?) -> Str {
-  :her_shift              => "You can only take over your own shift."
-  :too_late               => "You can only take over at an earlier turn."
-  :no_more_misses or none => ""
+table explain(refusal: TakeOverRefusal) -> Str {
+  :her_shift => "You can only take over your own shift."
+  :too_late  => "You can only take over at an earlier turn."
 }
 
 fn move_story(debrief: Debrief) -> Text {
