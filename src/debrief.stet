@@ -1,9 +1,20 @@
 // A look back at the player's shift and Marijke's, one turn at a time.
 import ./flight { Turn }
+import ./hall { Lane }
 import ./history { History }
+import ./rival
 import ./shift { Move, Shift }
 
 pub type TakeOverRefusal = her_shift | too_late
+
+// What there is to tell of a turn. `advice` is the move that Marijke would have made instead.
+pub type Story =
+  | ended
+  | her_move(Move)
+  | same_move(Move)
+  | other_move(mine: Move, advice: Move)
+  | clocking_off(advice: Move)
+  | after_clocking_off
 
 pub type Debrief {
   pub readonly mine: History,
@@ -42,7 +53,28 @@ spec fn Debrief.shown_turn(self) -> Int {
 // The shift that's shown, as it stood on this turn.
 pub fn Debrief.moment(self) -> read Shift { @shown().at(@turn) }
 
-pub fn Debrief.next_move(self) -> Move? { @shown().move_at(@turn) }
+pub fn Debrief.story(self) -> Story {
+  move = @shown().move_at(@turn) else return :ended
+  if @shows_hers { return :her_move(move) }
+  if @mine.is_after_clocking_off(@turn) { return :after_clocking_off }
+
+  advice = rival.choose(@moment())
+  if @mine.clocked_off == @turn { return :clocking_off(advice) }
+  if is_same_move(advice, move, @moment()) { :same_move(move) } else { :other_move(move, advice) }
+}
+
+// It makes no difference which of two identical lanes a move uses.
+fn is_same_move(one: Move, other: Move, shift: Shift) -> Bool {
+  match (one, other) {
+    (:park(lane), :park(other_lane)) | (:release(lane), :release(other_lane)) =>
+      flights_in(lane, shift) == flights_in(other_lane, shift)
+    else => one == other
+  }
+}
+
+fn flights_in(lane: Lane, shift: Shift) -> List<Size> {
+  shift.hall.lanes[lane].map(bag => bag.flight)
+}
 
 // Stops at the first turn, and at the end of the longer shift.
 pub fn Debrief.go_by(edit self, turns: Int) {

@@ -1,7 +1,6 @@
 // Draws what the debrief says about a turn, in the two rows that a shift leaves free.
 import extra/tui { Frame, Run }
-import ./debrief { Debrief, TakeOverRefusal }
-import ./hall { Lane }
+import ./debrief { Debrief, Story, TakeOverRefusal }
 import ./look
 import ./rival
 import ./shift { Move, Shift }
@@ -27,7 +26,7 @@ fn left_behind(shift: Shift) -> Text? {
 }
 
 pub fn draw_move(edit frame: Frame, row: Int, debrief: Debrief) {
-  var runs: List<Run> = [Run { text: "{move_story(debrief)} " }]
+  var runs: List<Run> = [Run { text: "{tell(debrief.story(), debrief.moment())} " }]
   if debrief.refusal is some(refusal) {
     runs.push(Run { text: explain(refusal), style: look.warning })
   }
@@ -40,37 +39,16 @@ table explain(refusal: TakeOverRefusal) -> Str {
   :too_late  => "You can only take over at an earlier turn."
 }
 
-fn move_story(debrief: Debrief) -> Text {
-  move = debrief.next_move() else return "The shift has ended."
-  shift = debrief.moment()
-  if debrief.shows_hers { return "{rival.name} {describe(move, shift)}." }
-  if debrief.mine.is_after_clocking_off(debrief.turn) { return "You had clocked off." }
-
-  advice = rival.choose(shift)
-  if debrief.mine.clocked_off == debrief.turn {
-    return "You clocked off. {rival.name} would have {describe(advice, shift)}."
+fn tell(story: Story, shift: Shift) -> Text {
+  match story {
+    :ended => "The shift has ended."
+    :her_move(move) => "{rival.name} {describe(move, shift)}."
+    :same_move(move) => "You {describe(move, shift)}. {rival.name} would have done the same."
+    :other_move(move, advice) =>
+      "You {describe(move, shift)}. {rival.name} would have {describe(advice, shift)}."
+    :clocking_off(advice) => "You clocked off. {rival.name} would have {describe(advice, shift)}."
+    :after_clocking_off => "You had clocked off."
   }
-
-  instead = if is_same_move(advice, move, shift) {
-    "done the same"
-  } else {
-    describe(advice, shift)
-  }
-
-  "You {describe(move, shift)}. {rival.name} would have {instead}."
-}
-
-// It makes no difference which of two identical lanes a move uses.
-fn is_same_move(one: Move, other: Move, shift: Shift) -> Bool {
-  match (one, other) {
-    (:park(lane), :park(other_lane)) | (:release(lane), :release(other_lane)) =>
-      flights_in(lane, shift) == flights_in(other_lane, shift)
-    else => one == other
-  }
-}
-
-fn flights_in(lane: Lane, shift: Shift) -> List<Size> {
-  shift.hall.lanes[lane].map(bag => bag.flight)
 }
 
 pub fn describe(move: Move, shift: Shift) -> Text {
