@@ -3,11 +3,9 @@
 import extra/tui { Frame, Style }
 import ./forecast
 import ./hall { Bag, Fate, Lane, lane_capacity, lane_count }
+import ./keys { park_keys, release_keys }
 import ./look
 import ./shift { Shift }
-
-pub const park_keys: [Char; lane_count] = ['1', '2', '3', '4']
-pub const release_keys: [Char; lane_count] = ['a', 's', 'd', 'f']
 
 const conveyor: List<Text> = [
   "    Coming",

@@ -1,9 +1,8 @@
 // Draws the opening page, and the rules that it shares with the help page.
 import extra/tui { Frame, Run }
+import ./keys { level_keys }
 import ./look
 import ./timetable { Level, Seed }
-
-pub const level_keys: [Char; 3] = ['1', '2', '3']
 
 const left = 4
 

@@ -4,8 +4,8 @@ import random
 import extra/term_ui as ui
 import extra/tui { Frame }
 import ../app { App }
-import ../hall_view { park_keys, release_keys }
 import ../history { History }
+import ../keys { park_keys, release_keys }
 import ../shift { Move, Shift }
 import ../timetable { Seed }
 import ../view
