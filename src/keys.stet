@@ -1,4 +1,6 @@
 // The keys: which ones each page names, and what they do.
+part key_rules
+
 import extra/term_ui as ui
 import ./app { App, Page }
 import ./debrief { Debrief }
@@ -27,18 +29,10 @@ fn is_typed(key: Char) -> Bool {
   ui.is_pressed(:char(key)) or ui.is_pressed(:char(key.upper_ascii()))
 }
 
-spec fn was_typed(small: Char, capital: Char) -> Bool {
-  ui.is_pressed(key: :char(small)) returned true or ui.is_pressed(key: :char(capital)) returned true
-}
-
-spec fn is_under_way(page: Page) -> Bool {
-  page is not :menu | :results(_) | :debrief(_) | :debrief_overview(_)
-}
-
 // The keys that work on a terminal of any size.
 pub fn handle_quitting(edit app: App) {
   // Asking and answering change nothing but the page, and never lead to the menu or the results.
-  claim app == App { ..old app, page: app.page }
+  claim only_page_changed(old app, app)
   claim is_under_way(app.page) == is_under_way(old app.page)
 
   // During a shift, the game quits only at a y, and only if the question was already up.
@@ -56,90 +50,27 @@ pub fn handle_quitting(edit app: App) {
   }
 }
 
-spec fn debrief_on(page: Page) -> Debrief? {
-  if page is :debrief(debrief) | :debrief_overview(debrief) { debrief } else { none }
-}
-
-spec fn shows_same_shifts(page: Page, was: Debrief) -> Bool {
-  if page is :results(hers) { return hers == was.hers }
-  debrief_on(page) is some(debrief) and debrief.mine == was.mine and debrief.hers == was.hers
-}
-
 // The keys that work only while their page can be seen.
 pub fn handle_page(edit app: App) {
   claim ui.quit never called
-
-  // No key changes the shift while the overview is up.
-  claim if old app.page is :overview {
-    app == App { ..old app, page: app.page } and app.page is :overview | :playing
-  }
-
-  // The player only clocks off at an e, and only if the question was already up.
   claim before App.clock_off(_) { old app.page is :leaving and was_typed('e', 'E') }
+  claim overview_changes_nothing(old app, app)
+  claim no_debrief_during_shift(old app, app)
+  claim debrief_opens_on_my_shift(old app, app)
+  claim debrief_opens_on_her_shift(old app, app)
+  claim debrief_only_looks_or_practices(old app, app)
+  claim first_try_is_kept(old app, app)
 
-  // There's no debrief while a shift is under way.
-  claim if is_under_way(old app.page) { debrief_on(app.page) is none }
-
-  // A debrief opens on the first try at a b, and otherwise on the shift as it was just played.
-  claim if old app.page is :results(_) and debrief_on(app.page) is some(opened) {
-    if was_typed('b', 'B') {
-      old app.history.first_try is some(first_try) and opened.mine == first_try.value
-    } else {
-      opened.mine == old app.history
-    }
-  }
-
-  // Either way, it has the shift that Marijke's score came from, and only the page changes.
-  claim if old app.page is :results(hers) and debrief_on(app.page) is some(opened) {
-    opened.hers == hers and app == App { ..old app, page: app.page }
-  }
-
-  // Looking changes neither shift, and the only way back into play is as practice.
-  claim if debrief_on(old app.page) is some(was) {
-    if app.page is :playing {
-      app.history.first_try == (old app.history.first_try else Frozen.of(was.mine))
-    } else {
-      app == App { ..old app, page: app.page } and shows_same_shifts(app.page, was)
-    }
-  }
-
-  // Practice stays practice, and keeps every turn of the first try, until a new shift or the menu
-  // replaces it.
-  claim if old app.history.first_try is some(first_try) {
-    app.history.first_try == first_try
-      or (old app.page is :menu | :leaving | :results(_)
-        and app.shift().now == 0
-        and app.history.steps.is_empty())
-  }
-
+  // Only the main screen has keys that make moves, so one too many does no harm on the next page.
   match app.page {
     :menu => handle_menu(edit app)
-    :playing => {
-      handle_moves(edit app)
-      if is_typed('v') { app.page = :overview }
-      if is_typed('?') { app.page = :help }
-    }
-    :overview => if ui.is_pressed(:escape) or is_typed('v') { app.page = :playing }
-    :help => if ui.is_pressed(:escape) or is_typed('?') { app.page = :playing }
-    // The keys that make moves do nothing on these pages, so that one too many does no harm.
-    :leaving => {
-      if is_typed('e') { app.clock_off() }
-      if is_typed('m') { app.move_on() }
-    }
-    :results(hers) => {
-      if is_typed('g') {
-        app.page = :debrief(Debrief.new(app.history, hers))
-      } else if app.history.first_try is some(first_try) and is_typed('b') {
-        app.page = :debrief(Debrief.new(first_try.value, hers))
-      }
-
-      if is_typed('r') { app.start(app.level) }
-      if is_typed('m') { app.move_on() }
-    }
+    :playing => handle_playing(edit app)
+    :overview => handle_overview(edit app)
+    :help => handle_help(edit app)
+    :leaving => handle_leaving(edit app)
+    :results(_) => handle_results(edit app)
     :debrief(_) => handle_debrief(edit app)
-    :debrief_overview(debrief) => if ui.is_pressed(:escape) or is_typed('v') {
-      app.page = :debrief(debrief)
-    }
+    :debrief_overview(_) => handle_debrief_overview(edit app)
   }
 }
 
@@ -149,13 +80,41 @@ fn handle_menu(edit app: App) {
   }
 }
 
-fn handle_moves(edit app: App) {
+fn handle_playing(edit app: App) {
   for lane in 0..lane_count {
     if is_typed(park_keys[lane]) { app.play(:park(lane)) }
     if is_typed(release_keys[lane]) { app.play(:release(lane)) }
   }
 
   if is_typed(' ') { app.play(:wait) }
+  if is_typed('v') { app.page = :overview }
+  if is_typed('?') { app.page = :help }
+}
+
+fn handle_overview(edit app: App) {
+  if ui.is_pressed(:escape) or is_typed('v') { app.page = :playing }
+}
+
+fn handle_help(edit app: App) {
+  if ui.is_pressed(:escape) or is_typed('?') { app.page = :playing }
+}
+
+// The question's other answers work at any size, so they're in `handle_quitting`.
+fn handle_leaving(edit app: App) {
+  if is_typed('e') { app.clock_off() }
+  if is_typed('m') { app.move_on() }
+}
+
+fn handle_results(edit app: App) {
+  :results(hers) = app.page else return
+  if is_typed('g') {
+    app.page = :debrief(Debrief.new(app.history, hers))
+  } else if app.history.first_try is some(first_try) and is_typed('b') {
+    app.page = :debrief(Debrief.new(first_try.value, hers))
+  }
+
+  if is_typed('r') { app.start(app.level) }
+  if is_typed('m') { app.move_on() }
 }
 
 fn handle_debrief(edit app: App) {
@@ -173,4 +132,9 @@ fn handle_debrief(edit app: App) {
   } else if ui.is_pressed(:enter) {
     app.take_over()
   }
+}
+
+fn handle_debrief_overview(edit app: App) {
+  :debrief_overview(debrief) = app.page else return
+  if ui.is_pressed(:escape) or is_typed('v') { app.page = :debrief(debrief) }
 }
