@@ -30,6 +30,13 @@ spec fn overview_changes_nothing(earlier: App, later: App) -> Bool {
   }
 }
 
+// A shift is only abandoned for the menu at an m, and only if the question was already up.
+spec fn menu_needs_question(earlier: App, later: App) -> Bool {
+  if is_under_way(earlier.page) and later.page is :menu {
+    earlier.page is :leaving and was_typed('m', 'M')
+  }
+}
+
 // There's no debrief while a shift is under way.
 spec fn no_debrief_during_shift(earlier: App, later: App) -> Bool {
   if is_under_way(earlier.page) { debrief_on(later.page) is none }

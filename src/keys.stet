@@ -55,6 +55,7 @@ pub fn handle_page(edit app: App) {
   claim ui.quit never called
   claim before App.clock_off(_) { old app.page is :leaving and was_typed('e', 'E') }
   claim overview_changes_nothing(old app, app)
+  claim menu_needs_question(old app, app)
   claim no_debrief_during_shift(old app, app)
   claim debrief_opens_on_my_shift(old app, app)
   claim debrief_opens_on_her_shift(old app, app)
