@@ -1,11 +1,23 @@
-// Draws what the debrief says about a turn, in the two rows that a shift leaves free.
+// Draws the debrief: a shift as it stood on one turn, and what there is to say about that turn.
 import extra/tui { Frame, Run }
 import ./debrief { Debrief, Story, TakeOverRefusal }
 import ./look
 import ./rival
 import ./shift { Move, Shift }
+import ./shift_view
 
-pub fn draw_progress(edit frame: Frame, row: Int, debrief: Debrief) {
+pub fn title(debrief: Debrief) -> Text {
+  if debrief.shows_hers { return "DEBRIEF: {rival.name}'s shift" }
+  if debrief.mine.is_practice() { "DEBRIEF: your practice" } else { "DEBRIEF: your shift" }
+}
+
+pub fn draw(edit frame: Frame, debrief: Debrief) {
+  shift_view.draw_board_and_hall(edit frame, debrief.moment())
+  draw_progress(edit frame, shift_view.spare_row, debrief)
+  draw_move(edit frame, shift_view.message_row, debrief)
+}
+
+fn draw_progress(edit frame: Frame, row: Int, debrief: Debrief) {
   mine = debrief.mine.at(debrief.turn).hall.loaded.size
   hers = debrief.hers.at(debrief.turn).hall.loaded.size
   var runs: List<Run> = [
@@ -25,7 +37,7 @@ fn left_behind(shift: Shift) -> Text? {
   if flights.is_empty() { none } else { "{flights.join(" and ")} behind. " }
 }
 
-pub fn draw_move(edit frame: Frame, row: Int, debrief: Debrief) {
+fn draw_move(edit frame: Frame, row: Int, debrief: Debrief) {
   var runs: List<Run> = [Run { text: "{tell(debrief.story(), debrief.moment())} " }]
   if debrief.refusal is some(refusal) {
     runs.push(Run { text: explain(refusal), style: look.warning })
