@@ -37,7 +37,8 @@ pub fn draw(edit frame: Frame, top: Int, shift: Shift, slots: Size = board_size)
 
 fn draw_flight(edit frame: Frame, row: Int, shift: Shift, at: Size) {
   flight = shift.flights[at]
-  frame.put(1, row, " {flight.city.code} ", look.tag(at))
+  code = look.flight_code(shift, at)
+  frame.put(1, row, code.text, code.style)
   frame.put(city_column, row, flight.city.title, look.plain)
 
   if flight.notice is some(notice) {

@@ -17,8 +17,8 @@ const conveyor: List<Text> = [
   " ╰─ Sorter ◄───────────────────────────────────────────╯",
 ]
 
-// A bag takes five columns, and a sixth parts it from the next.
-const bag_width = 6
+// A bag is drawn as its flight's code, and one more column parts it from the next.
+const bag_width = look.code_width + 1
 
 const belt_column = 13
 const lane_column = 16
@@ -81,8 +81,9 @@ fn draw_preview(edit frame: Frame, row: Int, shift: Shift) {
   if shift.preview().is_empty() { frame.put(belt_column, row, " no more bags", look.faint) }
   for at, arrival in shift.preview() {
     column = belt_column + at * 2 * bag_width
-    frame.put(column, row, " {shift.flights[arrival.flight].city.code} ", look.tag(arrival.flight))
-    frame.put(column + 5, row, "in {arrival.turn - shift.now}", look.faint)
+    code = look.flight_code(shift, arrival.flight)
+    frame.put(column, row, code.text, code.style)
+    frame.put(column + look.code_width, row, "in {arrival.turn - shift.now}", look.faint)
   }
 }
 
@@ -136,15 +137,10 @@ fn key_style(is_allowed: Bool) -> Style {
 }
 
 fn draw_bag(edit frame: Frame, column: Int, row: Int, shift: Shift, bag: Bag, fate: Fate?) {
-  flight = shift.flights[bag.flight]
   mark = if fate is some(known) { fate_words(known).0 } else { " " }
-  style = if flight.window.status(shift.now) is :closed {
-    look.too_late
-  } else {
-    look.tag(bag.flight)
-  }
-
-  frame.put(column, row, " {flight.city.code}{mark}", style)
+  code = look.flight_code(shift, bag.flight, mark)
+  is_too_late = shift.flights[bag.flight].window.status(shift.now) is :closed
+  frame.put(column, row, code.text, if is_too_late { look.too_late } else { code.style })
 }
 
 fn draw_last_sorted(edit frame: Frame, row: Int, shift: Shift) {

@@ -1,6 +1,7 @@
 // The styles and the wording that the parts of the screen share.
 import extra/tui { Color, Run, Style }
 import ./flight { Turn }
+import ./shift { Shift }
 
 pub const columns = 80
 pub const rows = 24
@@ -24,9 +25,15 @@ const flight_colors: List<u8> = [39, 208, 120, 213, 228, 141, 44, 203, 252, 148,
 
 pub fn flight_color(flight: Size) -> Color { :numbered(flight_colors[flight % flight_colors.size]) }
 
-// The style of a flight's bags, and of its code on the board.
-pub fn tag(flight: Size) -> Style {
-  Style { color: :numbered(16), background: flight_color(flight) }
+pub const code_width = 5
+
+// The code of the shift's flight at this position, dark on its color, with a space on each side.
+// A bag's mark can take the place of the second space.
+pub fn flight_code(shift: Shift, at: Size, mark: Str = " ") -> Run {
+  Run {
+    text: " {shift.flights[at].city.code}{mark}",
+    style: Style { color: :numbered(16), background: flight_color(at) },
+  }
 }
 
 // One row of keys, each with what it does.

@@ -28,7 +28,7 @@ pub fn draw(edit frame: Frame, app: App, rival_score: Size) {
     loaded = hall.loaded.count(bag => bag.flight == at)
     missed = hall.missed.count(bag => bag.flight == at)
     frame.put_row(left, 9 + at, [
-      Run { text: " {flight.city.code} ", style: look.tag(at) },
+      look.flight_code(app.shift(), at),
       Run { text: " {flight.city.title.pad_end(10)}" },
       Run { text: "{loaded} of {loaded + missed}  " },
       Run { text: "■ ".repeat(loaded), style: Style { color: look.flight_color(at) } },
