@@ -11,7 +11,9 @@ const status_column = 34
 const timeline_column = 48
 const timeline_turns = 31
 
-// Takes a row for the headings, `slots` rows for flights, and one for news of delays.
+// The board takes a row for its headings, one for each flight's slot, and one for news of delays.
+pub fn height(slots: Size) -> Int { 1 + slots + 1 }
+
 pub fn draw(edit frame: Frame, top: Int, shift: Shift, slots: Size = board_size) {
   frame.put(1, top, "Departures", look.strong)
   frame.put(times_column, top, "Loading", look.faint)

@@ -20,11 +20,19 @@ const conveyor: List<Text> = [
 // A bag is drawn as its flight's code, and one more column parts it from the next.
 const bag_width = look.code_width + 1
 
+// A bag in the preview has as much room again, to say when it checks in.
+const arrival_width = 2 * bag_width
+
 const belt_column = 13
 const lane_column = 16
 const release_key_column = 53
 const summary_column = 58
-const waiting_slots = 11
+
+// How many bags fit between the start of a belt and the screen's edge. The overview wraps both the
+// waiting belt and the loop there.
+const slots_per_row = (look.columns - belt_column) / bag_width
+
+// The main screen's loop is shorter, since it ends where the lanes join it.
 const loop_slots = 7
 
 table fate_words(fate: Fate) -> (Str, Str, Style) {
@@ -37,7 +45,7 @@ table fate_words(fate: Fate) -> (Str, Str, Style) {
 pub fn draw(edit frame: Frame, top: Int, shift: Shift) {
   for row, line in conveyor { frame.put(0, top + row, line, look.plain) }
   draw_preview(edit frame, top, shift)
-  draw_belt(edit frame, top + 1, shift, shift.hall.waiting, [], waiting_slots)
+  draw_belt(edit frame, top + 1, shift, shift.hall.waiting, [], slots_per_row)
   for lane in 0..lane_count { draw_lane(edit frame, top + 2 + lane, shift, lane) }
 
   loop_row = top + 2 + lane_count
@@ -70,17 +78,17 @@ fn draw_whole_belt(
 
   frame.put(belt_column - 2, top, "◄", look.plain)
   for at, bag in bags {
-    column = belt_column + (at % waiting_slots) * bag_width
-    draw_bag(edit frame, column, top + at / waiting_slots, shift, bag, fates.get(at))
+    column = belt_column + (at % slots_per_row) * bag_width
+    draw_bag(edit frame, column, top + at / slots_per_row, shift, bag, fates.get(at))
   }
 
-  bags.size.ceil_div(waiting_slots)
+  bags.size.ceil_div(slots_per_row)
 }
 
 fn draw_preview(edit frame: Frame, row: Int, shift: Shift) {
   if shift.preview().is_empty() { frame.put(belt_column, row, " no more bags", look.faint) }
   for at, arrival in shift.preview() {
-    column = belt_column + at * 2 * bag_width
+    column = belt_column + at * arrival_width
     code = look.flight_code(shift, arrival.flight)
     frame.put(column, row, code.text, code.style)
     frame.put(column + look.code_width, row, "in {arrival.turn - shift.now}", look.faint)

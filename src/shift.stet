@@ -106,9 +106,9 @@ pub table fate_at(status: Status) -> Fate {
 pub fn Shift.preview(self) -> [Arrival] { @arrivals.first_items(preview_size) }
 
 // The positions of the flights that haven't closed, with the first to close first.
-pub fn Shift.flights_to_come(self) -> List<Int> {
+pub fn Shift.flights_to_come(self) -> List<Size> {
   List
-    .filled_by(@flights.size, at => Int(at))
+    .filled_by(@flights.size, at => Size(at))
     .filter(at => @flights[at].window.status(@now) is not :closed)
     .sorted_by(at => @flights[at].window.closes)
 }

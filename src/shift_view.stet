@@ -5,18 +5,18 @@ import ./hall { Refusal }
 import ./hall_view
 import ./keys { release_keys }
 import ./look
-import ./shift { Shift }
+import ./shift { Shift, board_size }
 
 pub const question = "Abandon this shift?"
 
-const hall_row = 14
-
-// The two rows that the board and the hall leave free.
-pub const spare_row = hall_row - 1
+// The main screen, from the top. The board and the hall each have a free row below them.
+const board_row = 1
+pub const spare_row = board_row + board_view.height(board_size)
+const hall_row = spare_row + 1
 pub const message_row = look.rows - 2
 
 pub fn draw_board_and_hall(edit frame: Frame, shift: Shift) {
-  board_view.draw(edit frame, 1, shift)
+  board_view.draw(edit frame, board_row, shift)
   hall_view.draw(edit frame, hall_row, shift)
 }
 
@@ -42,6 +42,6 @@ pub fn draw_question(edit frame: Frame, shift: Shift) {
 // The largest shift needs every row, so there's none for a message.
 pub fn draw_overview(edit frame: Frame, shift: Shift) {
   flights = shift.flights.size
-  board_view.draw(edit frame, 1, shift, slots: flights)
-  hall_view.draw_whole_belts(edit frame, 3 + flights, shift)
+  board_view.draw(edit frame, board_row, shift, slots: flights)
+  hall_view.draw_whole_belts(edit frame, board_row + board_view.height(flights), shift)
 }
