@@ -2,7 +2,7 @@
 import ../helpers { shift_of }
 import ../rival
 import ../timetable { Level }
-import ./game { Game, key_for, line_with }
+import ./game { Game, key_for, line_with, report, top }
 
 test "the results count each flight's bags, and stay up however many moves are typed ahead" {
   var game = Game.playing(shift_of([(0, 9), (0, 1)], [(0, 0), (0, 1), (0, 0)]))
@@ -43,4 +43,18 @@ test "from the results, m offers the next seed, and q quits" {
 
   _ = game.press("q")
   expect game.has_quit()
+}
+
+test "the first shift in README.md goes as it's shown there" {
+  var game = Game.new(1)
+  screen = game.press("111" + " ".repeat(20))
+  expect top(screen).contains("06:50") and line_with(screen, "Lisbon").contains("OPEN")
+  expect line_with(screen, "1►").trim()
+    == "│         ├─1►   ·     ·     ·     ·    LIS✓  LIS✓ ►a─╮  2 load"
+  expect report(game.press("a qe"))[..4] == [
+    "Shift 1 is over.",
+    "You clocked off at 07:00.",
+    "You loaded 2 of 27 bags.",
+    "Marijke worked the same shift, and loaded 27.",
+  ]
 }
