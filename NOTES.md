@@ -22,7 +22,7 @@
 - A stored bag stays in its lane when its flight closes. It counts as missed when it reaches the sorter, or when the shift ends.
 - The waiting belt and the loop have no limit.
 - The board lists the ten flights that close first, and counts the rest. News of a delay takes the place of that count, and is shown even if its flight isn't listed.
-- Replaying a shift keeps its seed, and going back to the menu moves on to the next seed.
+- Leaving a shift for the menu moves on to the next seed, as leaving its results does. The seed after the largest is 0.
 - Esc and another key within 50 ms are read as Alt and that key, and do nothing.
 - During a shift, v opens the overview only from the main screen. Answering no to "Abandon this shift?" goes back to the main screen, even if q was pressed in the overview or the help.
 - On a terminal that's too small, the game waits, and only q and the answers y, n and Esc work. The question stays up when the terminal grows or shrinks.
